@@ -1,0 +1,32 @@
+# Notes
+
+## Open questions about the spec
+- **Which draughts?** The spec only has "pieces that step diagonally and capture by jumping", and
+  only captures lead from one table to another. So there's one kind of piece, which steps one square
+  in any diagonal direction. There are no forward-only men, no promotion and no flying kings, and
+  the tables aren't those of full international draughts.
+- **Must a player capture?** The spec doesn't say. As in the international game that Senegal plays,
+  capturing is compulsory, and the player has to take as many pieces as possible.
+- **What does a crash destroy?** Here it's a computer's memory, and its disk survives. A computer
+  that never came back would stall the work, since no other may take its slices unasked.
+- **Is a repeat "in flight"?** A network may deliver a copy of a message at any later time, and no
+  node can know that none is left. So a finding stops being in flight once it has been counted and
+  saved. Copies that arrive later change nothing.
+
+## Rules that must always hold
+1. **The results are right.** A position wins if some move leaves the opponent lost, loses if every
+   move leaves the opponent winning, and is otherwise a draw.
+2. **The suggested move keeps the result,** and following the winning moves ends the game.
+3. **No move is counted twice.** Each move reduces its position's unresolved count at most once,
+   across all owners, crashes and repeated messages.
+4. **No draw is declared early.** Draws are declared only when no finding remains queued or in
+   flight.
+5. **No table is started early.** A table is started only after those reached by its captures are
+   complete.
+6. **No slice is lost, or worked on by two computers.** It changes hands with its half-completed
+   counts.
+
+## Other rules
+- A player who has no piece or no legal move has lost.
+- A jumped piece stays on the board until the move ends, and can't be jumped again.
+- There's no limit on a game's length. A draw means that neither side can force a win.
