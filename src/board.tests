@@ -1,0 +1,56 @@
+import ./model { Grid, Setup, bits }
+
+fn position_of(setup: Setup) -> Position {
+  Position { mover: bits(setup.mover), waiter: bits(setup.waiter) }
+}
+
+// The squares here are numbered from 1, as players number them.
+fn moves_on(size: BoardSize, mover: [Int], waiter: [Int]) -> List<(Int, Int, Int)> {
+  position = position_of(Setup { mover: mover.map(n => n - 1), waiter: waiter.map(n => n - 1) })
+  Board.new(size).moves(position).map(move => (move.from + 1, move.to + 1, move.taken.count_ones()))
+}
+
+test "a piece steps along any diagonal of the international board" {
+  expect moves_on(10, [28], [1]) == [(28, 22, 0), (28, 23, 0), (28, 32, 0), (28, 33, 0)]
+  expect moves_on(10, [46], [1]) == [(46, 41, 0)]
+}
+
+test "a piece that's shut in has no move" { expect moves_on(10, [46], [41, 37]).is_empty() }
+
+test "the capture that takes the most is compulsory" {
+  expect moves_on(10, [28, 50], [22]) == [(28, 17, 1)]
+  expect moves_on(10, [28], [22, 23, 14]) == [(28, 10, 2)]
+}
+
+test "a capture can go round a ring and end where it began" {
+  expect moves_on(10, [38], [32, 33, 22, 23]) == [(38, 38, 4)]
+}
+
+fn expect_same_moves(board: Board, grid: Grid, setup: Setup) {
+  position = position_of(setup)
+  expect Set.of(board.moves(position).map(move => position.after(move)))
+    == Set.of(grid.successors(setup).map(position_of))
+}
+
+test "the moves are the model's, in every position of the small boards" {
+  (size, pieces) = each((4, 8), (5, 4))
+  board = Board.new(size)
+  grid = Grid.new(size)
+  for setup in grid.setups(pieces) { expect_same_moves(board, grid, setup) }
+}
+
+type Occupant = nobody | mover | waiter
+
+test "the moves are the model's, on crowded boards of any size" (
+  size: BoardSize,
+  occupants: [Occupant; 50],
+) {
+  board = Board.new(size)
+  var setup = Setup { mover: [], waiter: [] }
+  for square in 0..board.square_count() {
+    if occupants[square] is :mover { setup.mover.push(square) }
+    if occupants[square] is :waiter { setup.waiter.push(square) }
+  }
+
+  expect_same_moves(board, Grid.new(size), setup)
+}
