@@ -15,12 +15,21 @@ pub data Position { mover: Squares, waiter: Squares }
 
 pub data Move { from: Square, to: Square, taken: Squares = 0 }
 
+// A step is a move that captures nothing. Its id is four times its piece's place among the mover's
+// pieces, plus its direction.
+pub type StepId = u8 where it < 32
+
+// A set of one position's steps, with one bit for each.
+pub type Steps = u32
+
 table Direction | down: Int | right: Int {
   up_left       | -1        | -1
   up_right      | -1        | 1
   down_left     | 1         | -1
   down_right    | 1         | 1
 }
+
+fn Direction.opposite(self) -> Direction { Direction.all[3 - Int(self)] }
 
 pub type Board { neighbors: List<[Square?; 4]> }
 
@@ -72,14 +81,59 @@ pub fn Position.after(self, move: Move) -> Position {
 pub fn Board.moves(self, position: Position) -> List<Move> {
   var moves = @captures(position)
   if moves.is_empty() {
-    each_square(position.mover, from => {
-      for direction in Direction.all {
-        if @free_neighbor(position, from, direction) is some(to) { moves.push(Move { from, to }) }
-      }
-    })
+    @each_step(position, position.mover, (from, _, to) => moves.push(Move { from, to }))
   }
 
   moves
+}
+
+// The steps that are legal, of which there are none if the mover has to capture.
+pub fn Board.legal_steps(self, position: Position) -> Steps {
+  if @must_capture(position) { return 0 }
+  var steps: Steps = 0
+  @each_step(position, position.mover, (from, direction, _) => {
+    steps |= u32(1) << step_id(position.mover, from, direction)
+  })
+
+  steps
+}
+
+// Visits each position that leads to this one by a legal step, with that step.
+pub fn Board.each_predecessor(self, position: Position, visit: fn(Position, StepId)) {
+  @each_step(position, position.waiter, (now_on, back, came_from) => {
+    mover = (position.waiter & ~only(now_on)) | only(came_from)
+    earlier = Position { mover, waiter: position.mover }
+    if not @must_capture(earlier) { visit(earlier, step_id(mover, came_from, back.opposite())) }
+  })
+}
+
+fn step_id(mover: Squares, from: Square, direction: Direction) -> StepId {
+  u8(4 * (mover & (only(from) - 1)).count_ones() + Int(direction))
+}
+
+// Visits each way for one of these pieces to go to a free square beside it.
+inline fn Board.each_step(
+  self,
+  position: Position,
+  pieces: Squares,
+  visit: fn(Square, Direction, Square),
+) {
+  each_square(pieces, from => {
+    for direction in Direction.all {
+      if @free_neighbor(position, from, direction) is some(to) { visit(from, direction, to) }
+    }
+  })
+}
+
+fn Board.must_capture(self, position: Position) -> Bool {
+  var can_jump = false
+  each_square(position.mover, from => {
+    if Direction.all.any(direction => @jump(position, from, direction) is not none) {
+      can_jump = true
+    }
+  })
+
+  can_jump
 }
 
 fn Board.free_neighbor(self, position: Position, from: Square, direction: Direction) -> Square? {

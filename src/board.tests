@@ -54,3 +54,24 @@ test "the moves are the model's, on crowded boards of any size" (
 
   expect_same_moves(board, Grid.new(size), setup)
 }
+
+test "going backward finds each legal step exactly once, under its own id" {
+  (size, pieces) = each((4, 8), (5, 4))
+  board = Board.new(size)
+  positions = Grid.new(size).setups(pieces).map(position_of)
+  var found = Map<Position, Steps>()
+  for position in positions {
+    board.each_predecessor(position, (earlier, step) => {
+      expect board.moves(earlier).any(move => earlier.after(move) == position)
+      edit steps = found.get_or_insert(earlier, 0)
+      expect (steps >> step) & 1 == 0
+      steps |= u32(1) << step
+    })
+  }
+
+  for position in positions {
+    steps = board.legal_steps(position)
+    expect steps == (found.get(position) else 0)
+    expect steps.count_ones() == board.moves(position).count(move => move.taken == 0)
+  }
+}

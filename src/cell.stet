@@ -1,11 +1,6 @@
 // One position's entry in a table that's still being solved.
+import ./board { StepId, Steps }
 import ./outcome { Outcome }
-
-// Names one of a position's steps, by its piece and its direction.
-pub type StepId = u8 where it < 32
-
-// A set of steps, with one bit for each.
-pub type Steps = u32
 
 // A cell keeps which steps are unresolved, and not just how many. So wherever the cell goes, it can
 // tell a repeated finding from a new one.
