@@ -1,8 +1,5 @@
-import ./model { Grid, Setup, bits }
-
-fn position_of(setup: Setup) -> Position {
-  Position { mover: bits(setup.mover), waiter: bits(setup.waiter) }
-}
+import ./expected { position_of }
+import ./model { Grid, Setup }
 
 // The squares here are numbered from 1, as players number them.
 fn moves_on(size: BoardSize, mover: [Int], waiter: [Int]) -> List<(Int, Int, Int)> {

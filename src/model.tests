@@ -73,3 +73,34 @@ pub fn Grid.setups(self, pieces: Int) -> List<Setup> {
 }
 
 pub fn bits(squares: [Int]) -> u64 { u64(squares.sum(square => 1 << square)) }
+
+// Returns the length of the game for each position that isn't a draw. The mover wins if it's odd.
+// It only looks forward: each pass finds the positions that take one ply longer than the last.
+pub fn Grid.solve(self, pieces: Int) -> Map<Setup, Int> {
+  var lengths = Map<Setup, Int>()
+  var undecided = @setups(pieces).map(setup => (setup, @successors(setup)))
+  for (_, successors) in undecided {
+    for next in successors {
+      if next.mover.is_empty() { lengths[next] = 0 }
+    }
+  }
+
+  var length = 0
+  loop {
+    var decided = List<Setup>()
+    for (setup, successors) in undecided {
+      is_decided = if length % 2 == 1 {
+        successors.any(next => lengths.get(next) is some(rest) and rest % 2 == 0)
+      } else {
+        successors.all(next => lengths.get(next) is some(rest) and rest % 2 == 1)
+      }
+
+      if is_decided { decided.push(setup) }
+    }
+
+    if decided.is_empty() and length > 0 { return lengths }
+    for setup in decided { lengths[setup] = length }
+    undecided.retain(((setup, _)) => not lengths.has(setup))
+    length += 1
+  }
+}

@@ -1,4 +1,5 @@
-import ./model { Grid, bits }
+import ./expected { position_of }
+import ./model { Grid }
 
 expect Plan(6, 4, 1).tables.map(table => table.name()) == ["1v1", "2v1", "3v1", "2v2"]
 
@@ -20,10 +21,7 @@ test "the slices hold every position exactly once" {
 
   setups = Grid(size).setups(pieces)
   expect listed.size == setups.size
-  expect Set.of(listed) == Set.of(setups.map(setup => Position {
-    mover: bits(setup.mover),
-    waiter: bits(setup.waiter),
-  }))
+  expect Set.of(listed) == Set.of(setups.map(position_of))
 }
 
 test "an address leads to a position and back, in tables of any size" (

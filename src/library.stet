@@ -1,0 +1,43 @@
+// One computer's copies of the slices that are finished.
+import ./board { Move, Position }
+import ./outcome { Outcome, judge }
+import ./plan { Plan, SliceId, Table }
+
+// A finished slice, with an outcome for each of its positions.
+pub type Page = Frozen<List<Outcome>>
+
+// A position's outcome and a move that achieves it, unless the game is over.
+pub data Answer { outcome: Outcome, move: Move? }
+
+pub type Library { pages: List<Page?> }
+
+pub fn Library.new(plan: Plan) -> Library {
+  Library { pages: List<Page?>.filled(plan.slice_count(), none) }
+}
+
+pub fn Library.add(edit self, slice: SliceId, page: Page) { @pages[slice] = page }
+
+pub fn Library.page(self, slice: SliceId) -> Page? { @pages[slice] }
+
+pub fn Library.has(self, slice: SliceId) -> Bool { @pages[slice] is not none }
+
+pub fn Library.is_complete(self) -> Bool { @pages.all(page => page is not none) }
+
+// Says whether all the tables that this one's captures reach are here, down to their last slice.
+pub fn Library.is_ready_for(self, plan: Plan, table: Table) -> Bool {
+  plan.slice_count().all_below(slice => @has(slice) or not table.reaches(plan.table_of(slice)))
+}
+
+pub fn Library.outcome(self, plan: Plan, position: Position) -> Outcome {
+  if position.mover == 0 { return :loss(0) }
+  address = plan.address_of(position)
+  some(page) = @pages[address.slice] else panic("a table was read before it was complete")
+  page.value[address.offset]
+}
+
+// Works out a position from those that its moves lead to, whose pages have to be here.
+pub fn Library.look_ahead(self, plan: Plan, position: Position) -> Answer {
+  moves = plan.board.moves(position)
+  judgment = judge(moves.map(move => @outcome(plan, position.after(move))))
+  Answer { outcome: judgment.outcome, move: judgment.choice.map(choice => moves[choice]) }
+}

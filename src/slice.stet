@@ -1,0 +1,95 @@
+// A share of a table that's being solved. It holds all of its own state, so that it can be saved or
+// handed to another computer at any moment.
+import ./board { Position, StepId }
+import ./cell { Cell }
+import ./library { Library, Page }
+import ./outcome { Outcome, Plies }
+import ./plan { Address, Plan, SliceId }
+import ./rounds { Report, is_quiet }
+
+// Tells the position at this offset that one of its steps leaves the opponent with `reply`.
+pub data Finding { offset: Size, step: StepId, reply: Outcome }
+
+// A slice sends each other slice at most one batch in a round.
+pub data BatchId { from: SliceId, to: SliceId, round: Plies }
+pub data Batch { id: BatchId, findings: Frozen<List<Finding>> }
+
+pub type Slice {
+  pub readonly id: SliceId,
+  pub readonly cells: Frozen<List<Cell>>,
+  pub readonly round: Plies = 0,
+  pub readonly is_idle: Bool = false,
+
+  // This round's batches that haven't been acknowledged.
+  pub readonly outbox: List<Batch> = [],
+}
+
+pub fn Slice.start(plan: Plan, id: SliceId, library: Library) -> Slice {
+  proved require library.is_ready_for(plan, plan.table_of(id))
+
+  cells = List.filled_by(plan.slice_size(id), offset => {
+    first_cell(plan, library, plan.position_at(Address { slice: id, offset }))
+  })
+
+  var slice = Slice { id, cells: Frozen.of(cells) }
+  slice.announce(plan)
+  slice
+}
+
+// Capturing is compulsory, so a position's moves either all stay in its table or all leave it.
+fn first_cell(plan: Plan, library: Library, position: Position) -> Cell {
+  steps = plan.board.legal_steps(position)
+  if steps != 0 { return Cell.waiting_for(steps) }
+  Cell.foregone(library.look_ahead(plan, position).outcome)
+}
+
+pub fn Slice.count(edit self, findings: [Finding]) {
+  @cells.edit_value(cells => {
+    for finding in findings { cells[finding.offset].count(finding.step, finding.reply) }
+  })
+}
+
+pub fn Slice.acknowledge(edit self, batch: BatchId) { @outbox.retain(queued => queued.id != batch) }
+
+// There's nothing to report until every finding of the round is acknowledged.
+pub fn Slice.report(self) -> Report? {
+  if @outbox.is_empty() { Report { round: @round, is_idle: @is_idle } } else { none }
+}
+
+pub fn Slice.begin_next_round(edit self, plan: Plan) {
+  proved require @outbox.is_empty()
+
+  @round += 1
+  @announce(plan)
+}
+
+// Whatever is still undecided is a draw.
+pub fn Slice.declare_draws(self, reports: [Report?]) -> Page {
+  proved require @outbox.is_empty()
+  proved require is_quiet(reports, @round)
+
+  Frozen.of(@cells.map(cell => cell.outcome else :draw))
+}
+
+// Queues a finding for each step into a position that's decided in as many plies as the round.
+fn Slice.announce(edit self, plan: Plan) {
+  var by_slice = Map<SliceId, List<Finding>>(), is_idle = true
+  for offset, cell in @cells.value {
+    reply = cell.outcome else continue
+    plies = reply.plies() else panic("a cell never holds a draw")
+    if plies >= @round { is_idle = false }
+    if plies != @round { continue }
+    position = plan.position_at(Address { slice: @id, offset })
+    plan.board.each_predecessor(position, (earlier, step) => {
+      address = plan.address_of(earlier)
+      by_slice.get_or_insert(address.slice, [])
+        .push(Finding { offset: address.offset, step, reply })
+    })
+  }
+
+  @is_idle = is_idle
+  for to, findings in take by_slice {
+    id = BatchId { from: @id, to, round: @round }
+    @outbox.push(Batch { id, findings: Frozen.of(findings) })
+  }
+}
