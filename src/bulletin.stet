@@ -1,0 +1,48 @@
+// What a computer has heard about every slice. Only a slice's owner writes its notice, and the
+// others pass it on, so a notice may be out of date but was never false.
+import ./plan { Plan, SliceId, Table }
+import ./rounds { Report }
+
+pub type NodeId = Size
+pub type NodeCount = Int where 1 <= it <= 65_535
+
+pub data Notice { owner: NodeId, report: Report? = none, is_finished: Bool = false }
+
+fn Notice.is_newer_than(self, other: Notice) -> Bool {
+  round = @report.map(report => Int(report.round)) else -1
+  other_round = other.report.map(report => Int(report.round)) else -1
+  if round != other_round { return round > other_round }
+  @is_finished and not other.is_finished
+}
+
+pub type Bulletin { pub readonly notices: List<Notice> }
+
+// At first the slices are dealt to the computers in turn.
+pub fn Bulletin.new(plan: Plan, nodes: NodeCount) -> Bulletin {
+  Bulletin { notices: List.filled_by(plan.slice_count(), slice => Notice { owner: slice % nodes }) }
+}
+
+pub fn Bulletin.post(edit self, slice: SliceId, notice: Notice) {
+  if notice.is_newer_than(@notices[slice]) { @notices[slice] = notice }
+}
+
+pub fn Bulletin.merge(edit self, other: Bulletin) {
+  for slice, notice in other.notices { @post(slice, notice) }
+}
+
+// The latest report from each of a table's slices.
+pub fn Bulletin.reports(self, plan: Plan, table: Table) -> List<Report?> {
+  first = plan.first_slice(table)
+  @notices[first..first + plan.slices_per_table].map(notice => notice.report)
+}
+
+test "a late notice doesn't replace a newer one" {
+  reported = Notice { owner: 0, report: Report { round: 0, is_idle: false } }
+  quiet = Notice { owner: 0, report: Report { round: 1, is_idle: true } }
+  history = [Notice { owner: 0 }, reported, quiet, Notice { ..quiet, is_finished: true }]
+  (first, second) = (each(0..4), each(0..4))
+  var bulletin = Bulletin(Plan(4, 2, 1), 1)
+  bulletin.post(0, history[first])
+  bulletin.post(0, history[second])
+  expect bulletin.notices[0] == history[max(first, second)]
+}

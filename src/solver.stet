@@ -1,0 +1,93 @@
+// The work of one computer: the slices that it holds, and when each may start, go on and finish.
+// All of this is saved, and saved as a whole.
+import ./bulletin { Bulletin, NodeCount, NodeId, Notice }
+import ./library { Library, Page }
+import ./plan { Plan, SliceId }
+import ./rounds { next_step }
+import ./slice { Batch, BatchId, Slice }
+
+// What this computer has of a slice. A finished one is in the library instead.
+pub type Holding = nothing | unstarted | working(Slice)
+
+pub type Solver {
+  pub readonly me: NodeId,
+  pub readonly holdings: List<Holding>,
+  pub readonly bulletin: Bulletin,
+  pub readonly library: Library,
+}
+
+pub fn Solver.new(plan: Plan, me: NodeId, nodes: NodeCount) -> Solver {
+  bulletin = Bulletin(plan, nodes)
+  holdings = bulletin.notices.map(notice => {
+    if notice.owner == me { Holding.unstarted } else { Holding.nothing }
+  })
+
+  Solver { me, holdings, bulletin, library: Library(plan) }
+}
+
+// Returns false if the slice isn't being worked on here. Its findings then mustn't be acknowledged.
+pub fn Solver.count(edit self, batch: Batch) -> Bool {
+  if edit @holdings[batch.id.to] is :working(slice) {
+    slice.count(batch.findings.value)
+    return true
+  }
+
+  false
+}
+
+pub fn Solver.acknowledge(edit self, batch: BatchId) {
+  if edit @holdings[batch.from] is :working(slice) { slice.acknowledge(batch) }
+}
+
+pub fn Solver.hear(edit self, gossip: Bulletin) { @bulletin.merge(gossip) }
+
+pub fn Solver.shelve(edit self, slice: SliceId, page: Page) { @library.add(slice, page) }
+
+// The batches that wait for an acknowledgment.
+pub fn Solver.queued(self) -> List<Batch> {
+  var batches = List<Batch>()
+  for holding in @holdings {
+    if holding is :working(slice) { batches.extend(slice.outbox) }
+  }
+
+  batches
+}
+
+// Takes each slice one step further, if it can be.
+pub fn Solver.work(edit self, plan: Plan) {
+  for id in 0..@holdings.size {
+    match @holdings[id] {
+      :unstarted => @start_if_ready(plan, id)
+      :working(_) => @advance(plan, id)
+      :nothing => {}
+    }
+  }
+
+  // Findings between two slices here have no need of the network.
+  for batch in @queued() {
+    if @count(batch) { @acknowledge(batch.id) }
+  }
+}
+
+fn Solver.start_if_ready(edit self, plan: Plan, id: SliceId) {
+  if @library.is_ready_for(plan, plan.table_of(id)) {
+    @holdings[id] = :working(Slice.start(plan, id, @library))
+  }
+}
+
+fn Solver.advance(edit self, plan: Plan, id: SliceId) {
+  :working(slice) = edit @holdings[id] else return
+  report = slice.report() else return
+  notice = Notice { ..@bulletin.notices[id], report }
+  @bulletin.post(id, notice)
+  reports = @bulletin.reports(plan, plan.table_of(id))
+  match next_step(reports, slice.round) {
+    :wait => {}
+    :next_round => slice.begin_next_round(plan)
+    :declare_draws => {
+      @library.add(id, slice.declare_draws(reports))
+      @bulletin.post(id, Notice { ..notice, is_finished: true })
+      @holdings[id] = :nothing
+    }
+  }
+}
