@@ -1,0 +1,95 @@
+// One computer on the network: what it does with each message, and what it sends.
+//
+// Any message may be lost, repeated or overtaken. So each is harmless to receive again, and whoever
+// needs an answer keeps asking.
+import ./bulletin { Bulletin, NodeCount, NodeId }
+import ./library { Page }
+import ./plan { Plan, SliceId }
+import ./slice { Batch, BatchId }
+import ./solver { Solver }
+
+pub type Tick = Size
+
+pub type Message =
+  | findings(Batch)
+  | counted(BatchId)
+  | gossip(Bulletin)
+  | page_wanted(SliceId)
+  | page(SliceId, Page)
+
+pub data Envelope { from: NodeId, to: NodeId, message: Message }
+
+// What every computer is told before it begins. `patience` is how long to wait before asking again.
+pub data Job { plan: Plan, nodes: NodeCount, patience: Tick }
+
+// Identifies a message that needs an answer.
+type Request = batch(BatchId) | page(SliceId)
+
+pub type Node {
+  pub readonly solver: Solver,
+  replies: List<Envelope> = [],
+  last_asked: Map<Request, Tick> = Map(),
+}
+
+pub fn Node.new(take solver: Solver) -> Node { Node { solver } }
+
+pub fn Node.receive(edit self, envelope: Envelope) {
+  match envelope.message {
+    :findings(batch) => if @solver.count(batch) { @reply(envelope.from, :counted(batch.id)) }
+    :counted(batch) => @solver.acknowledge(batch)
+    :gossip(bulletin) => @solver.hear(bulletin)
+    :page_wanted(slice) => if @solver.library.page(slice) is some(page) {
+      @reply(envelope.from, :page(slice, page))
+    }
+    :page(slice, page) => @solver.shelve(slice, page)
+  }
+}
+
+fn Node.reply(edit self, to: NodeId, take message: Message) {
+  @replies.push(Envelope { from: @solver.me, to, message })
+}
+
+pub fn Node.work(edit self, job: Job) { @solver.work(job.plan) }
+
+pub fn Node.send(edit self, job: Job, now: Tick) -> List<Envelope> {
+  var mail = replace(edit @replies, [])
+  var last_asked = Map<Request, Tick>()
+  for (request, envelope) in take @unanswered() {
+    if @last_asked.get(request) is some(then) and now - then < job.patience {
+      last_asked[request] = then
+    } else {
+      last_asked[request] = now
+      mail.push(envelope)
+    }
+  }
+
+  @last_asked = last_asked
+
+  // Each of the other computers gets the news in its turn.
+  if job.nodes > 1 {
+    to = (@solver.me + 1 + now % (job.nodes - 1)) % job.nodes
+    mail.push(Envelope { from: @solver.me, to, message: :gossip(@solver.bulletin) })
+  }
+
+  mail
+}
+
+// Everything that this computer is waiting for. Every computer collects every finished slice.
+fn Node.unanswered(self) -> List<(Request, Envelope)> {
+  var requests = List<(Request, Envelope)>()
+  for batch in @solver.queued() {
+    requests.push((:batch(batch.id), @to_owner(batch.id.to, :findings(batch))))
+  }
+
+  for slice, notice in @solver.bulletin.notices {
+    if notice.is_finished and not @solver.library.has(slice) {
+      requests.push((:page(slice), @to_owner(slice, :page_wanted(slice))))
+    }
+  }
+
+  requests
+}
+
+fn Node.to_owner(self, slice: SliceId, take message: Message) -> Envelope {
+  Envelope { from: @solver.me, to: @solver.bulletin.notices[slice].owner, message }
+}
