@@ -1,6 +1,6 @@
 // What a position is worth, and how that follows from its moves.
 
-// A ply is one move by one player. The longest wins here take a few hundred.
+// A ply is one move by one player. A table that fits in memory has no game near this limit.
 pub type Plies = u16
 
 // The result for the player whose turn it is, and how long the game lasts with best play.

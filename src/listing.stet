@@ -1,0 +1,80 @@
+// Checks the finished tables, and writes them as tab-separated text. White is always to move.
+import ./board { Move, Position, Squares, each_square }
+import ./library { Library }
+import ./outcome { Outcome }
+import ./plan { Plan, Table }
+
+// Returns a position whose outcome doesn't follow from its moves. If there's none, the tables are
+// right, since the plies of a win or a loss count down to a finished game.
+pub fn find_mistake(plan: Plan, library: Library) -> Position? {
+  for table in plan.tables {
+    for index in 0..plan.table_size(table) {
+      position = plan.nth_position(table, index)
+      if library.outcome(plan, position) != library.look_ahead(plan, position).outcome {
+        return position
+      }
+    }
+  }
+
+  none
+}
+
+pub fn write_positions<E>(plan: Plan, library: Library, write: fn([u8]) fails E) {
+  write("white\tblack\tresult\tplies\tmove\ttakes\n")
+  for table in plan.tables {
+    for index in 0..plan.table_size(table) {
+      position = plan.nth_position(table, index)
+      answer = library.look_ahead(plan, position)
+      write("{position_text(position)}\t{outcome_text(answer.outcome)}\t{move_text(answer.move)}\n")
+    }
+  }
+}
+
+pub fn write_summary<E>(plan: Plan, library: Library, write: fn([u8]) fails E) {
+  write("table\tpositions\twins\tlosses\tdraws\tlongest\n")
+  for table in plan.tables { write(summary_line(plan, library, table)) }
+}
+
+fn summary_line(plan: Plan, library: Library, table: Table) -> Text {
+  var wins = 0, losses = 0, draws = 0, longest = 0
+  for index in 0..plan.table_size(table) {
+    outcome = library.outcome(plan, plan.nth_position(table, index))
+    match outcome {
+      :win(_) => wins += 1
+      :loss(_) => losses += 1
+      :draw => draws += 1
+    }
+
+    if outcome.plies() is some(plies) { longest = max(longest, Int(plies)) }
+  }
+
+  "{table.name()}\t{plan.table_size(table)}\t{wins}\t{losses}\t{draws}\t{longest}\n"
+}
+
+pub fn position_text(position: Position) -> Text {
+  "{squares_text(position.mover)}\t{squares_text(position.waiter)}"
+}
+
+fn outcome_text(outcome: Outcome) -> Text {
+  match outcome {
+    :win(plies) => "win\t{plies}"
+    :loss(plies) => "loss\t{plies}"
+    :draw => "draw\t-"
+  }
+}
+
+fn move_text(best: Move?) -> Text {
+  move = best else return "-\t-"
+  if move.taken == 0 { return "{move.from + 1}-{move.to + 1}\t-" }
+  "{move.from + 1}x{move.to + 1}\t{squares_text(move.taken)}"
+}
+
+fn squares_text(squares: Squares) -> Text {
+  var text = ""
+  each_square(squares, square => {
+    if not text.is_empty() { text.push(',') }
+    text.add_int(square + 1)
+  })
+
+  text
+}
