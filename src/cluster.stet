@@ -1,39 +1,83 @@
 // The simulation: the computers and the network between them, a tick at a time. The computers learn
 // of each other only through messages.
 import random
-import ./bulletin { NodeCount }
-import ./network { Links, Network }
+import ./bulletin { NodeCount, NodeId }
+import ./network { Links, Network, Percent, strikes }
 import ./node { Job, Node, Tick }
 import ./plan { Plan }
 import ./solver { Solver }
 
 // The same conditions always give the same run.
-pub data Conditions { nodes: NodeCount, seed: Int = 1, links: Links = Links {} }
+pub data Conditions {
+  nodes: NodeCount,
+  seed: Int = 1,
+  links: Links = Links {},
+  crashes: Percent = 0,  // for each computer, in each tick
+}
+
+const max_downtime = 20
+
+pub type Power = on(Node) | off_until(Tick)
+pub data Machine { disk: Solver, power: Power = :off_until(0) }
 
 pub type Cluster {
   pub readonly job: Job,
-  pub readonly nodes: List<Node>,
+  conditions: Conditions,
+  rng: random.Rng,
+  pub readonly machines: List<Machine>,
   pub readonly network: Network,
   pub readonly now: Tick = 0,
+  pub readonly crash_count: Int = 0,
 }
 
 pub fn Cluster.new(take plan: Plan, conditions: Conditions) -> Cluster {
-  Conditions { nodes, seed, links } = conditions
+  Conditions { nodes, seed, links, .. } = conditions
   Cluster {
-    nodes: List.filled_by(nodes, me => Node(Solver(plan, me, nodes))),
+    conditions,
+    rng: random.stream(seed, 1),
+    machines: List.filled_by(nodes, me => Machine { disk: Solver(plan, me, nodes) }),
     job: Job { plan, nodes, patience: 2 * links.max_delay },
     network: Network(links, random.stream(seed, 0)),
   }
 }
 
-// The job is done when every computer has every table.
-pub fn Cluster.is_done(self) -> Bool { @nodes.all(node => node.solver.library.is_complete()) }
+// The job is done when every computer has saved every table.
+pub fn Cluster.is_done(self) -> Bool {
+  @machines.all(machine => machine.disk.library.is_complete())
+}
 
 pub fn Cluster.tick(edit self) {
   @now += 1
-  for envelope in @network.take_arrivals(@now) { @nodes[envelope.to].receive(envelope) }
-  for edit node in @nodes {
-    node.work(@job)
-    for envelope in take node.send(@job, @now) { @network.send(envelope, @now) }
+  for envelope in @network.take_arrivals(@now) {
+    if edit @machines[envelope.to].power is :on(node) { node.receive(envelope) }
+  }
+
+  for id in 0..@machines.size {
+    match @machines[id].power {
+      :on(_) => @run(id)
+      :off_until(restart) => if @now >= restart {
+        @machines[id].power = :on(Node.boot(@machines[id].disk))
+      }
+    }
+  }
+}
+
+// Half of the crashes strike before the save, and undo all that the computer has heard and done in
+// this tick. The others strike after it, partway through sending.
+fn Cluster.run(edit self, id: NodeId) {
+  edit machine = @machines[id]
+  :on(node) = edit machine.power else panic("the computer is off")
+  node.work(@job)
+
+  is_crashing = strikes(@conditions.crashes, edit @rng)
+  if not is_crashing or strikes(50, edit @rng) {
+    var mail = node.save_and_send(@job, edit machine.disk, @now)
+    if is_crashing { mail.truncate(@rng.between(0, mail.size)) }
+    for envelope in take mail { @network.send(envelope, @now) }
+  }
+
+  if is_crashing {
+    machine.power = :off_until(@now + @rng.between(1, max_downtime))
+    @crash_count += 1
   }
 }

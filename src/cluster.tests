@@ -16,6 +16,7 @@ fn run(plan: Plan, conditions: Conditions) -> Cluster {
 }
 
 type Few = Int where 1 <= it <= 5
+type Rare = Int where 0 <= it <= 10
 type Chance = Int where 0 <= it <= 60
 
 test "every computer ends with the model's tables, whatever goes wrong" (
@@ -25,8 +26,10 @@ test "every computer ends with the model's tables, whatever goes wrong" (
   max_delay: Few,
   loss: Chance,
   repeats: Chance,
+  crashes: Rare,
 ) {
   plan = Plan(4, 4, slices)
-  cluster = run(plan, Conditions { nodes, seed, links: Links { loss, repeats, max_delay } })
-  for node in cluster.nodes { expect_outcomes(plan, node.solver.library, small_outcomes) }
+  links = Links { loss, repeats, max_delay }
+  cluster = run(plan, Conditions { nodes, seed, links, crashes })
+  for machine in cluster.machines { expect_outcomes(plan, machine.disk.library, small_outcomes) }
 }

@@ -18,6 +18,7 @@ data Options {
   loss: Percent = 10,      // the percentage of messages that are lost
   repeats: Percent = 10,   // the percentage of the others that arrive twice
   max_delay: Delay = 4,    // the most ticks that a message takes, unless it's a repeat
+  crashes: Percent = 1,    // the percentage of its ticks in which a computer crashes
   summary: Bool,           // print a line for each table, and not for each position
 }
 
@@ -25,12 +26,13 @@ Options is cli.Cli
 
 fn Options.conditions(self) -> Conditions {
   links = Links { loss: @loss, repeats: @repeats, max_delay: @max_delay }
-  Conditions { nodes: @nodes, seed: @seed, links }
+  Conditions { nodes: @nodes, seed: @seed, links, crashes: @crashes }
 }
 
 fn describe_run(cluster: Cluster) -> Text {
   traffic = cluster.network.traffic
-  "{cluster.now} ticks, {traffic.sent} messages ({traffic.lost} lost, {traffic.repeated} repeated)"
+  messages = "{traffic.sent} messages ({traffic.lost} lost, {traffic.repeated} repeated)"
+  "{cluster.now} ticks, {messages}, {cluster.crash_count.with_noun("crash", "crashes")}"
 }
 
 fn main() -> u8 {
@@ -39,7 +41,7 @@ fn main() -> u8 {
   var cluster = Cluster(plan, options.conditions())
   while not cluster.is_done() { cluster.tick() }
 
-  library = cluster.nodes[0].solver.library
+  library = cluster.machines[0].disk.library
   if listing.find_mistake(plan, library) is some(position) {
     panic("the tables are wrong at {listing.position_text(position)}")
   }

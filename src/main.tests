@@ -89,6 +89,7 @@ test "a number that's out of range is refused" with scenarios {
     "--loss 100",
     "--repeats -1",
     "--max-delay 0",
+    "--crashes 100",
   )
   with_tool(() => {
     run = run_command(option)

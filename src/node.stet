@@ -1,7 +1,8 @@
 // One computer on the network: what it does with each message, and what it sends.
 //
 // Any message may be lost, repeated or overtaken. So each is harmless to receive again, and whoever
-// needs an answer keeps asking.
+// needs an answer keeps asking. The computer may also crash at any moment, so it says nothing that
+// it hasn't saved.
 import ./bulletin { Bulletin, NodeCount, NodeId }
 import ./library { Page }
 import ./plan { Plan, SliceId }
@@ -25,13 +26,15 @@ pub data Job { plan: Plan, nodes: NodeCount, patience: Tick }
 // Identifies a message that needs an answer.
 type Request = batch(BatchId) | page(SliceId)
 
+// This is all in memory, and a crash loses it.
 pub type Node {
-  pub readonly solver: Solver,
+  solver: Solver,
   replies: List<Envelope> = [],
   last_asked: Map<Request, Tick> = Map(),
 }
 
-pub fn Node.new(take solver: Solver) -> Node { Node { solver } }
+// Starts from what was last saved, whether for the first time or after a crash.
+pub fn Node.boot(disk: Solver) -> Node { Node { solver: disk } }
 
 pub fn Node.receive(edit self, envelope: Envelope) {
   match envelope.message {
@@ -51,7 +54,11 @@ fn Node.reply(edit self, to: NodeId, take message: Message) {
 
 pub fn Node.work(edit self, job: Job) { @solver.work(job.plan) }
 
-pub fn Node.send(edit self, job: Job, now: Tick) -> List<Envelope> {
+// This is the only way for a message to leave, so no crash can take back an acknowledgment.
+pub fn Node.save_and_send(edit self, job: Job, edit disk: Solver, now: Tick) -> List<Envelope> {
+  claim identical(disk, old @solver) and identical(@solver, disk)
+
+  disk = copy @solver
   var mail = replace(edit @replies, [])
   var last_asked = Map<Request, Tick>()
   for (request, envelope) in take @unanswered() {
