@@ -6,9 +6,15 @@ import ./rounds { Report }
 pub type NodeId = Size
 pub type NodeCount = Int where 1 <= it <= 65_535
 
-pub data Notice { owner: NodeId, report: Report? = none, is_finished: Bool = false }
+pub data Notice {
+  owner: NodeId,
+  handovers: Size = 0,  // how many times the slice has changed hands
+  report: Report? = none,
+  is_finished: Bool = false,
+}
 
 fn Notice.is_newer_than(self, other: Notice) -> Bool {
+  if @handovers != other.handovers { return @handovers > other.handovers }
   round = @report.map(report => Int(report.round)) else -1
   other_round = other.report.map(report => Int(report.round)) else -1
   if round != other_round { return round > other_round }
@@ -38,10 +44,11 @@ pub fn Bulletin.reports(self, plan: Plan, table: Table) -> List<Report?> {
 
 test "a late notice doesn't replace a newer one" {
   reported = Notice { owner: 0, report: Report { round: 0, is_idle: false } }
-  quiet = Notice { owner: 0, report: Report { round: 1, is_idle: true } }
-  history = [Notice { owner: 0 }, reported, quiet, Notice { ..quiet, is_finished: true }]
-  (first, second) = (each(0..4), each(0..4))
-  var bulletin = Bulletin(Plan(4, 2, 1), 1)
+  moved = Notice { ..reported, owner: 1, handovers: 1 }
+  quiet = Notice { ..moved, report: Report { round: 1, is_idle: true } }
+  history = [Notice { owner: 0 }, reported, moved, quiet, Notice { ..quiet, is_finished: true }]
+  (first, second) = (each(0..5), each(0..5))
+  var bulletin = Bulletin(Plan(4, 2, 1), 2)
   bulletin.post(0, history[first])
   bulletin.post(0, history[second])
   expect bulletin.notices[0] == history[max(first, second)]

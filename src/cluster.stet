@@ -1,7 +1,7 @@
 // The simulation: the computers and the network between them, a tick at a time. The computers learn
 // of each other only through messages.
 import random
-import ./bulletin { NodeCount, NodeId }
+import ./bulletin { Bulletin, NodeCount, NodeId }
 import ./network { Links, Network, Percent, strikes }
 import ./node { Job, Node, Tick }
 import ./plan { Plan }
@@ -12,7 +12,8 @@ pub data Conditions {
   nodes: NodeCount,
   seed: Int = 1,
   links: Links = Links {},
-  crashes: Percent = 0,  // for each computer, in each tick
+  crashes: Percent = 0,    // for each computer, in each tick
+  handovers: Percent = 0,  // likewise
 }
 
 const max_downtime = 20
@@ -68,6 +69,7 @@ fn Cluster.run(edit self, id: NodeId) {
   edit machine = @machines[id]
   :on(node) = edit machine.power else panic("the computer is off")
   node.work(@job)
+  if strikes(@conditions.handovers, edit @rng) { hand_over_any(edit node, @job.nodes, edit @rng) }
 
   is_crashing = strikes(@conditions.crashes, edit @rng)
   if not is_crashing or strikes(50, edit @rng) {
@@ -80,4 +82,18 @@ fn Cluster.run(edit self, id: NodeId) {
     machine.power = :off_until(@now + @rng.between(1, max_downtime))
     @crash_count += 1
   }
+}
+
+// The club wants some of its computer back, and picks a slice and another club to take it.
+fn hand_over_any(edit node: Node, nodes: NodeCount, edit rng: random.Rng) {
+  if nodes == 1 { return }
+  slice = rng.choice(node.solver.slices_in_work()) else return
+  node.hand_over(slice, (node.solver.me + rng.between(1, nodes - 1)) % nodes)
+}
+
+// How many times a slice has changed hands, as far as any computer has saved.
+pub fn Cluster.handover_count(self) -> Int {
+  var bulletin = Bulletin(@job.plan, @job.nodes)
+  for machine in @machines { bulletin.merge(machine.disk.bulletin) }
+  bulletin.notices.sum(notice => notice.handovers)
 }

@@ -27,9 +27,10 @@ test "every computer ends with the model's tables, whatever goes wrong" (
   loss: Chance,
   repeats: Chance,
   crashes: Rare,
+  handovers: Rare,
 ) {
   plan = Plan(4, 4, slices)
   links = Links { loss, repeats, max_delay }
-  cluster = run(plan, Conditions { nodes, seed, links, crashes })
+  cluster = run(plan, Conditions { nodes, seed, links, crashes, handovers })
   for machine in cluster.machines { expect_outcomes(plan, machine.disk.library, small_outcomes) }
 }

@@ -19,6 +19,7 @@ data Options {
   repeats: Percent = 10,   // the percentage of the others that arrive twice
   max_delay: Delay = 4,    // the most ticks that a message takes, unless it's a repeat
   crashes: Percent = 1,    // the percentage of its ticks in which a computer crashes
+  handovers: Percent = 2,  // the percentage in which it hands a slice to another
   summary: Bool,           // print a line for each table, and not for each position
 }
 
@@ -26,13 +27,14 @@ Options is cli.Cli
 
 fn Options.conditions(self) -> Conditions {
   links = Links { loss: @loss, repeats: @repeats, max_delay: @max_delay }
-  Conditions { nodes: @nodes, seed: @seed, links, crashes: @crashes }
+  Conditions { nodes: @nodes, seed: @seed, links, crashes: @crashes, handovers: @handovers }
 }
 
 fn describe_run(cluster: Cluster) -> Text {
   traffic = cluster.network.traffic
   messages = "{traffic.sent} messages ({traffic.lost} lost, {traffic.repeated} repeated)"
-  "{cluster.now} ticks, {messages}, {cluster.crash_count.with_noun("crash", "crashes")}"
+  crashes = cluster.crash_count.with_noun("crash", "crashes")
+  "{cluster.now} ticks, {messages}, {crashes}, {cluster.handover_count().with_noun("handover")}"
 }
 
 fn main() -> u8 {

@@ -90,6 +90,7 @@ test "a number that's out of range is refused" with scenarios {
     "--repeats -1",
     "--max-delay 0",
     "--crashes 100",
+    "--handovers 100",
   )
   with_tool(() => {
     run = run_command(option)

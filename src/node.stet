@@ -7,7 +7,7 @@ import ./bulletin { Bulletin, NodeCount, NodeId }
 import ./library { Page }
 import ./plan { Plan, SliceId }
 import ./slice { Batch, BatchId }
-import ./solver { Solver }
+import ./solver { Parcel, Solver }
 
 pub type Tick = Size
 
@@ -15,6 +15,7 @@ pub type Message =
   | findings(Batch)
   | counted(BatchId)
   | gossip(Bulletin)
+  | parcel(Parcel)
   | page_wanted(SliceId)
   | page(SliceId, Page)
 
@@ -24,11 +25,11 @@ pub data Envelope { from: NodeId, to: NodeId, message: Message }
 pub data Job { plan: Plan, nodes: NodeCount, patience: Tick }
 
 // Identifies a message that needs an answer.
-type Request = batch(BatchId) | page(SliceId)
+type Request = batch(BatchId) | parcel(SliceId) | page(SliceId)
 
 // This is all in memory, and a crash loses it.
 pub type Node {
-  solver: Solver,
+  pub readonly solver: Solver,
   replies: List<Envelope> = [],
   last_asked: Map<Request, Tick> = Map(),
 }
@@ -41,6 +42,7 @@ pub fn Node.receive(edit self, envelope: Envelope) {
     :findings(batch) => if @solver.count(batch) { @reply(envelope.from, :counted(batch.id)) }
     :counted(batch) => @solver.acknowledge(batch)
     :gossip(bulletin) => @solver.hear(bulletin)
+    :parcel(parcel) => @solver.adopt(parcel)
     :page_wanted(slice) => if @solver.library.page(slice) is some(page) {
       @reply(envelope.from, :page(slice, page))
     }
@@ -53,6 +55,8 @@ fn Node.reply(edit self, to: NodeId, take message: Message) {
 }
 
 pub fn Node.work(edit self, job: Job) { @solver.work(job.plan) }
+
+pub fn Node.hand_over(edit self, slice: SliceId, to: NodeId) { @solver.hand_over(slice, to) }
 
 // This is the only way for a message to leave, so no crash can take back an acknowledgment.
 pub fn Node.save_and_send(edit self, job: Job, edit disk: Solver, now: Tick) -> List<Envelope> {
@@ -86,6 +90,12 @@ fn Node.unanswered(self) -> List<(Request, Envelope)> {
   var requests = List<(Request, Envelope)>()
   for batch in @solver.queued() {
     requests.push((:batch(batch.id), @to_owner(batch.id.to, :findings(batch))))
+  }
+
+  for slice, holding in @solver.holdings {
+    :leaving(parcel) = holding else continue
+    envelope = Envelope { from: @solver.me, to: parcel.notice.owner, message: :parcel(parcel) }
+    requests.push((:parcel(slice), envelope))
   }
 
   for slice, notice in @solver.bulletin.notices {

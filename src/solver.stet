@@ -6,8 +6,12 @@ import ./plan { Plan, SliceId }
 import ./rounds { next_step }
 import ./slice { Batch, BatchId, Slice }
 
-// What this computer has of a slice. A finished one is in the library instead.
-pub type Holding = nothing | unstarted | working(Slice)
+// A slice on its way to a new owner, with the notice that the new owner will post.
+pub data Parcel { slice: Slice, notice: Notice }
+
+// What this computer has of a slice. A finished one is in the library instead. One that's leaving
+// is not worked on here, and is kept only until it's known to have arrived.
+pub type Holding = nothing | unstarted | working(Slice) | leaving(Parcel)
 
 pub type Solver {
   pub readonly me: NodeId,
@@ -39,7 +43,40 @@ pub fn Solver.acknowledge(edit self, batch: BatchId) {
   if edit @holdings[batch.from] is :working(slice) { slice.acknowledge(batch) }
 }
 
-pub fn Solver.hear(edit self, gossip: Bulletin) { @bulletin.merge(gossip) }
+// A handover needs no acknowledgment of its own, as the new owner's notice is one.
+pub fn Solver.hear(edit self, gossip: Bulletin) {
+  @bulletin.merge(gossip)
+  for id in 0..@holdings.size {
+    if @holdings[id] is :leaving(parcel) and @has_arrived(parcel) { @holdings[id] = :nothing }
+  }
+}
+
+// There's no calling a handover off, since a silent receiver may already have the slice.
+pub fn Solver.hand_over(edit self, id: SliceId, to: NodeId) {
+  require to != @me
+
+  :working(slice) = @holdings[id] else panic("the slice isn't being worked on here")
+  current = @bulletin.notices[id]
+  notice = Notice { ..current, owner: to, handovers: current.handovers + 1 }
+  @holdings[id] = :leaving(Parcel { slice: copy slice, notice })
+}
+
+pub fn Solver.adopt(edit self, parcel: Parcel) {
+  require parcel.notice.owner == @me
+
+  // A repeat has old counts, and the slice may have moved on since.
+  if @has_arrived(parcel) { return }
+  @holdings[parcel.slice.id] = :working(parcel.slice)
+  @bulletin.post(parcel.slice.id, parcel.notice)
+}
+
+fn Solver.has_arrived(self, parcel: Parcel) -> Bool {
+  @bulletin.notices[parcel.slice.id].handovers >= parcel.notice.handovers
+}
+
+pub fn Solver.slices_in_work(self) -> List<SliceId> {
+  @holdings.filter_map(holding => if holding is :working(slice) { slice.id } else { none })
+}
 
 pub fn Solver.shelve(edit self, slice: SliceId, page: Page) { @library.add(slice, page) }
 
@@ -59,7 +96,7 @@ pub fn Solver.work(edit self, plan: Plan) {
     match @holdings[id] {
       :unstarted => @start_if_ready(plan, id)
       :working(_) => @advance(plan, id)
-      :nothing => {}
+      :nothing | :leaving(_) => {}
     }
   }
 

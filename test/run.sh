@@ -4,7 +4,7 @@ set -eu
 
 # Faults and the number of computers make no difference to the tables.
 "$PROGRAM" --size 8 --pieces 4 --nodes 1 --slices 1 --crashes 0 > alone
-"$PROGRAM" --size 8 --pieces 4 --nodes 7 --slices 20 --loss 30 --repeats 50 --crashes 5 > shared
+"$PROGRAM" --size 8 --pieces 4 --nodes 7 --slices 20 --loss 30 --repeats 50 --crashes 5 --handovers 10 > shared
 cmp alone shared
 
 # 32 squares have room for 992 + 29,760 + 287,680 + 215,760 positions, and there's a heading.
