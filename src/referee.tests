@@ -1,0 +1,134 @@
+// Watches a simulation from outside, where it sees every disk and every message at once, as no
+// computer can. After each tick it checks the rules in NOTES.md that are about the run.
+import ./board { Position }
+import ./cluster { Cluster }
+import ./expected { model_outcomes, position_of }
+import ./model { Grid }
+import ./outcome { Outcome }
+import ./plan { Address, Plan, SliceId, Table }
+import ./slice { Batch, Slice }
+
+// What the model says about a game.
+pub data Truth { outcomes: Map<Position, Outcome>, successors: Map<Position, List<Position>> }
+
+pub fn Truth.new(size: Int, pieces: Int) -> Truth {
+  grid = Grid(size)
+  successors = Map.of(grid.setups(pieces), setup => {
+    (position_of(setup), grid.successors(setup).map(position_of))
+  })
+
+  Truth { outcomes: model_outcomes(size, pieces), successors }
+}
+
+// The latest saved state of each slice that has started, whoever had it.
+pub type Referee { latest: Map<SliceId, Slice> = Map() }
+
+pub fn Referee.new() -> Referee { Referee {} }
+
+pub fn Referee.watch(edit self, cluster: Cluster, truth: Truth) {
+  plan = cluster.job.plan
+  for id in 0..plan.slice_count() {
+    slice = only_live_copy(cluster, id) else continue
+    match @latest.get(id) {
+      none => expect_smaller_tables_complete(cluster, truth, slice)
+      some(earlier) => if earlier != slice { expect_counted_once(plan, truth, earlier, slice) }
+    }
+
+    @latest[id] = slice
+  }
+
+  for table in plan.tables {
+    if slices_of(plan, table).any(id => is_finished(cluster, id)) {
+      @expect_no_finding_left(cluster, table)
+    }
+  }
+}
+
+fn slices_of(plan: Plan, table: Table) -> List<SliceId> {
+  List.filled_by(plan.slices_per_table, at => plan.first_slice(table) + at)
+}
+
+fn is_finished(cluster: Cluster, id: SliceId) -> Bool {
+  cluster.machines.any(machine => machine.disk.library.has(id))
+}
+
+// Expects the slice to be in exactly one place. Returns none if it's unstarted or finished.
+fn only_live_copy(cluster: Cluster, id: SliceId) -> Slice? {
+  holdings = cluster.machines.map(machine => machine.disk.holdings[id])
+  holders = holdings.filter(holding => holding is :unstarted | :working(_))
+  if is_finished(cluster, id) {
+    expect holders.is_empty()
+    return none
+  }
+
+  expect holders.size <= 1
+  if holders.first() is some(held) {
+    return if held is :working(slice) { slice } else { none }
+  }
+
+  parcels = holdings.filter_map(holding => if holding is :leaving(parcel) { parcel } else { none })
+  newest = parcels.max_by(parcel => parcel.notice.handovers) else panic("slice {id} is lost")
+  newest.slice
+}
+
+fn positions_in(plan: Plan, slice: Slice) -> List<Position> {
+  List.filled_by(slice.cells.size, offset => plan.position_at(Address { slice: slice.id, offset }))
+}
+
+fn expect_smaller_tables_complete(cluster: Cluster, truth: Truth, started: Slice) {
+  plan = cluster.job.plan
+  for position in positions_in(plan, started) {
+    for next in truth.successors[position] {
+      (movers, waiters) = (next.mover.count_ones(), next.waiter.count_ones())
+      if movers == 0 or movers == position.waiter.count_ones() { continue }
+      reached = Table { stronger: max(movers, waiters), weaker: min(movers, waiters) }
+      expect slices_of(plan, reached).all(id => is_finished(cluster, id))
+    }
+  }
+}
+
+fn expect_counted_once(plan: Plan, truth: Truth, earlier: Slice, slice: Slice) {
+  for offset, position in positions_in(plan, slice) {
+    (before, cell) = (earlier.cells.value[offset], slice.cells.value[offset])
+    if cell == before { continue }
+
+    // A step that came back could be counted again.
+    expect before.outcome is none and cell.unresolved & ~before.unresolved == 0
+    if cell.outcome is some(outcome) {
+      expect outcome == truth.outcomes[position]
+    } else {
+      // One step that was counted twice would leave too few for those that are never refuted.
+      unrefuted = truth.successors[position].count(next => truth.outcomes[next] is not :win(_))
+      expect cell.unresolved_count() >= unrefuted
+    }
+  }
+}
+
+// Nothing is queued, and whatever is still on the network only repeats what has been counted.
+fn Referee.expect_no_finding_left(self, cluster: Cluster, table: Table) {
+  ids = slices_of(cluster.job.plan, table)
+  for id in ids {
+    expect @latest.has(id)
+    if only_live_copy(cluster, id) is some(slice) { expect slice.outbox.is_empty() }
+  }
+
+  for batch in batches_in_flight(cluster) {
+    if not ids.has(batch.id.to) { continue }
+    for finding in batch.findings.value {
+      cell = @latest[batch.id.to].cells.value[finding.offset]
+      expect cell.outcome is not none or not cell.is_unresolved(finding.step)
+    }
+  }
+}
+
+fn batches_in_flight(cluster: Cluster) -> List<Batch> {
+  var batches = List<Batch>()
+  for _, envelopes in cluster.network.in_flight {
+    for envelope in envelopes {
+      if envelope.message is :findings(batch) { batches.push(batch) }
+      if envelope.message is :parcel(parcel) { batches.extend(parcel.slice.outbox) }
+    }
+  }
+
+  batches
+}
