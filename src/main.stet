@@ -4,6 +4,7 @@ import io
 import ./board { BoardSize }
 import ./bulletin { NodeCount }
 import ./cluster { Cluster, Conditions }
+import ./events
 import ./listing
 import ./network { Delay, Links, Percent }
 import ./plan { PieceCount, Plan, SliceCount }
@@ -21,27 +22,42 @@ data Options {
   crashes: Percent = 1,    // the percentage of its ticks in which a computer crashes
   handovers: Percent = 2,  // the percentage in which it hands a slice to another
   summary: Bool,           // print a line for each table, and not for each position
+  verbose: Bool,           // tell of each start, crash and handover on standard error
 }
 
-Options is cli.Cli
+Options is cli.Cli { verbose as "-v --verbose" }
 
 fn Options.conditions(self) -> Conditions {
   links = Links { loss: @loss, repeats: @repeats, max_delay: @max_delay }
   Conditions { nodes: @nodes, seed: @seed, links, crashes: @crashes, handovers: @handovers }
 }
 
+fn tick_aloud(edit cluster: Cluster) {
+  before = copy cluster.machines
+  cluster.tick()
+  for id, machine in cluster.machines {
+    for event in events.between(cluster.job.plan, before[id], machine) {
+      io.print_error("tick {cluster.now}: node {id} {event}")
+    }
+  }
+}
+
 fn describe_run(cluster: Cluster) -> Text {
   traffic = cluster.network.traffic
-  messages = "{traffic.sent} messages ({traffic.lost} lost, {traffic.repeated} repeated)"
+  faults = "{traffic.lost.with_commas()} lost, {traffic.repeated.with_commas()} repeated"
+  messages = "{traffic.sent.with_noun("message")} ({faults})"
   crashes = cluster.crash_count.with_noun("crash", "crashes")
-  "{cluster.now} ticks, {messages}, {crashes}, {cluster.handover_count().with_noun("handover")}"
+  handovers = cluster.handover_count().with_noun("handover")
+  "{cluster.now.with_noun("tick")}, {messages}, {crashes}, {handovers}"
 }
 
 fn main() -> u8 {
   options = cli.read<Options>("draughts") catch e { return cli.report(e) }
   plan = Plan(options.size, options.pieces, options.slices)
   var cluster = Cluster(plan, options.conditions())
-  while not cluster.is_done() { cluster.tick() }
+  while not cluster.is_done() {
+    if options.verbose { tick_aloud(edit cluster) } else { cluster.tick() }
+  }
 
   library = cluster.machines[0].disk.library
   if listing.find_mistake(plan, library) is some(position) {

@@ -78,6 +78,26 @@ test "a seed repeats a run, and another seed changes the run but not the tables"
   })
 }
 
+test "--verbose tells of every start, finish, crash and handover once" with scenarios {
+  with_tool(() => {
+    options = "--size 4 --slices 3 --crashes 5 --handovers 30"
+    run = run_command("{options} --verbose")
+    plain = run_command(options)
+    expect run.stdout == plain.stdout and run.stderr.ends_with(plain.stderr)
+
+    lines = run.stderr.lines()
+    for name in ["1v1/0", "1v1/1", "1v1/2", "2v1/0", "2v1/1", "2v1/2"] {
+      expect lines.count(line => line.ends_with("starts {name}")) == 1
+      expect lines.count(line => line.ends_with("declares the draws of {name}")) == 1
+    }
+
+    crashes = lines.count(line => line.ends_with(" crashes"))
+    handovers = lines.count(line => line.contains(" hands "))
+    expect handovers > 1 and handovers == lines.count(line => line.contains(" takes over "))
+    expect plain.stderr.ends_with(", {crashes} crashes, {handovers} handovers\n")
+  })
+}
+
 test "a number that's out of range is refused" with scenarios {
   option = each(
     "--size 3",

@@ -1,0 +1,52 @@
+// Describes what happened to a computer in one tick, from its power and its disk. Work that a crash
+// undid was never saved, so it doesn't appear.
+import ./cluster { Machine }
+import ./plan { Plan, SliceId }
+import ./slice { Slice }
+import ./solver { Solver }
+
+pub fn between(plan: Plan, before: Machine, after: Machine) -> List<Text> {
+  var events = List<Text>()
+  for id in 0..plan.slice_count() {
+    events.append(slice_events(plan, id, before.disk, after.disk))
+  }
+
+  match (before.power is :on(_), after.power is :on(_)) {
+    (false, true) => events.push("boots")
+    (true, false) => events.push("crashes")
+    else => {}
+  }
+
+  events
+}
+
+fn slice_events(plan: Plan, id: SliceId, before: Solver, after: Solver) -> List<Text> {
+  (earlier, notice) = (before.bulletin.notices[id], after.bulletin.notices[id])
+  if notice.owner != after.me { return [] }
+
+  var events = List<Text>()
+  name = "{plan.table_of(id).name()}/{id % plan.slices_per_table}"
+  if before.holdings[id] is :unstarted and after.holdings[id] is not :unstarted {
+    events.push("starts {name}")
+  }
+
+  has_adopted = notice.handovers > earlier.handovers
+  if has_adopted { events.push("takes over {name}") }
+  if after.holdings[id] is :leaving(parcel) {
+    if has_adopted or before.holdings[id] is not :leaving(_) {
+      events.push("hands {name} to node {parcel.notice.owner} {progress(parcel.slice)}")
+    }
+  }
+
+  if notice.is_finished and not earlier.is_finished { events.push("declares the draws of {name}") }
+  events
+}
+
+fn progress(slice: Slice) -> Text {
+  unresolved = slice.cells.value.sum(cell => {
+    if cell.outcome is none { cell.unresolved_count() } else { 0 }
+  })
+
+  queued = slice.outbox.sum(batch => batch.findings.size)
+  "in round {slice.round} (unresolved moves: {unresolved}, queued findings: {queued})"
+}
