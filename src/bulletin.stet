@@ -23,6 +23,12 @@ fn Notice.is_newer_than(self, other: Notice) -> Bool {
 
 pub type Bulletin { pub readonly notices: List<Notice> }
 
+pub spec fn Bulletin.remembers_handovers_of(self, earlier: Bulletin) -> Bool {
+  @notices.size == earlier.notices.size and every slice in 0..@notices.size {
+    @notices[slice].handovers >= earlier.notices[slice].handovers
+  }
+}
+
 // At first the slices are dealt to the computers in turn.
 pub fn Bulletin.new(plan: Plan, nodes: NodeCount) -> Bulletin {
   Bulletin { notices: List.filled_by(plan.slice_count(), slice => Notice { owner: slice % nodes }) }
@@ -33,7 +39,13 @@ pub fn Bulletin.post(edit self, slice: SliceId, notice: Notice) {
 }
 
 pub fn Bulletin.merge(edit self, other: Bulletin) {
-  for slice, notice in other.notices { @post(slice, notice) }
+  claim @remembers_handovers_of(old self)
+
+  for slice, notice in other.notices {
+    invariant @remembers_handovers_of(old self)
+
+    @post(slice, notice)
+  }
 }
 
 // The latest report from each of a table's slices.

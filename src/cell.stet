@@ -23,7 +23,7 @@ pub fn Cell.unresolved_count(self) -> Int { @unresolved.count_ones() }
 // shortest first, for a win to be the quickest and a loss the slowest.
 pub fn Cell.count(edit self, step: StepId, reply: Outcome) {
   require reply is not :draw
-  spec is_news = old @outcome is none and (old self).is_unresolved(step)
+  spec is_news = not (old self).has_counted(step)
 
   // A step is counted once, and nothing else is counted with it.
   claim if not is_news { self == old self }
@@ -39,6 +39,11 @@ pub fn Cell.count(edit self, step: StepId, reply: Outcome) {
   if @outcome is not none or not @is_unresolved(step) { return }
   @unresolved &= ~(u32(1) << step)
   if reply is :loss(_) or @unresolved == 0 { @outcome = reply.one_ply_earlier() }
+}
+
+// A finding about this step would change nothing.
+pub spec fn Cell.has_counted(self, step: StepId) -> Bool {
+  @outcome is not none or not @is_unresolved(step)
 }
 
 // No step that was counted is unresolved again, and an outcome hasn't changed.

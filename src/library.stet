@@ -25,6 +25,10 @@ pub fn Library.is_complete(self) -> Bool { @pages.all(page => page is not none) 
 
 // Says whether all the tables that this one's captures reach are here, down to their last slice.
 pub fn Library.is_ready_for(self, plan: Plan, table: Table) -> Bool {
+  claim result == every slice in 0..plan.slice_count() {
+    if table.reaches(plan.table_of(slice)) { @has(slice) }
+  }
+
   plan.slice_count().all_below(slice => @has(slice) or not table.reaches(plan.table_of(slice)))
 }
 

@@ -9,11 +9,21 @@ pub type SliceCount = Int where 1 <= it <= 65_535
 // A table has every position with these two numbers of pieces, with either side to move.
 pub data Table { stronger: Int, weaker: Int } where 1 <= weaker <= stronger <= 7
 
+fn Table.of_sides(movers: Int, waiters: Int) -> Table {
+  Table { stronger: max(movers, waiters), weaker: min(movers, waiters) }
+}
+
 pub fn Table.name(self) -> Text { "{@stronger}v{@weaker}" }
 
 // Says whether captures can lead from this table to another, in one move or in several.
 pub fn Table.reaches(self, other: Table) -> Bool {
   other != self and other.stronger <= @stronger and other.weaker <= @weaker
+}
+
+// Whichever side captures, and however many it takes, the table that it lands in is waited for.
+pub proof fn captures_are_reached(movers: Int, waiters: Int, survivors: Int) {
+  require 1 <= movers <= 7, 1 <= survivors < waiters <= 7
+  claim Table.of_sides(movers, waiters).reaches(Table.of_sides(movers, survivors))
 }
 
 // Slices are numbered through all of the tables, in order.
@@ -58,7 +68,7 @@ pub fn Plan.slice_size(self, slice: SliceId) -> Size {
 pub fn Plan.address_of(self, position: Position) -> Address {
   movers = position.mover.count_ones()
   waiters = position.waiter.count_ones()
-  table = Table { stronger: max(movers, waiters), weaker: min(movers, waiters) }
+  table = Table.of_sides(movers, waiters)
   waiter_choices = choose(@board.square_count() - movers, waiters)
   first = if movers < waiters { @placements(table) } else { 0 }
   index = first + rank(position.mover, 0) * waiter_choices + rank(position.waiter, position.mover)

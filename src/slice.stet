@@ -43,16 +43,48 @@ fn first_cell(plan: Plan, library: Library, position: Position) -> Cell {
   Cell.foregone(library.look_ahead(plan, position).outcome)
 }
 
+// It's the same slice, further on: nothing that had been counted can be counted again.
+pub spec fn Slice.follows(self, earlier: Slice) -> Bool {
+  @id == earlier.id and all_follow(@cells.value, earlier.cells.value)
+}
+
+spec fn all_follow(cells: [Cell], earlier: [Cell]) -> Bool {
+  cells.size == earlier.size and every at in 0..cells.size { cells[at].follows(earlier[at]) }
+}
+
+pub spec fn has_counted(cells: [Cell], findings: [Finding]) -> Bool {
+  every finding in findings {
+    finding.offset < cells.size and cells[finding.offset].has_counted(finding.step)
+  }
+}
+
 pub fn Slice.count(edit self, findings: [Finding]) {
-  @cells.edit_value(cells => {
-    for finding in findings { cells[finding.offset].count(finding.step, finding.reply) }
-  })
+  claim @follows(old self) and has_counted(@cells.value, findings)
+
+  // A repeated batch changes nothing.
+  claim if has_counted(old @cells.value, findings) { @cells.value == old @cells.value }
+
+  @cells.edit_value(cells => count_each(edit cells, findings))
+}
+
+fn count_each(edit cells: List<Cell>, findings: [Finding]) {
+  claim all_follow(cells, old cells) and has_counted(cells, findings)
+  claim if has_counted(old cells, findings) { cells == old cells }
+
+  for at, finding in findings {
+    invariant all_follow(cells, old cells) and has_counted(cells, findings[..at])
+    invariant if has_counted(old cells, findings) { cells == old cells }
+
+    cells[finding.offset].count(finding.step, finding.reply)
+  }
 }
 
 pub fn Slice.acknowledge(edit self, batch: BatchId) { @outbox.retain(queued => queued.id != batch) }
 
 // There's nothing to report until every finding of the round is acknowledged.
 pub fn Slice.report(self) -> Report? {
+  claim (result is not none) == @outbox.is_empty()
+
   if @outbox.is_empty() { Report { round: @round, is_idle: @is_idle } } else { none }
 }
 
@@ -64,9 +96,9 @@ pub fn Slice.begin_next_round(edit self, plan: Plan) {
 }
 
 // Whatever is still undecided is a draw.
-pub fn Slice.declare_draws(self, reports: [Report?]) -> Page {
+pub fn Slice.declare_draws(self, plan: Plan, reports: [Report?]) -> Page {
   proved require @outbox.is_empty()
-  proved require is_quiet(reports, @round)
+  proved require reports.size == plan.slices_per_table and is_quiet(reports, @round)
 
   Frozen.of(@cells.map(cell => cell.outcome else :draw))
 }

@@ -16,7 +16,7 @@ fn solve_in_lockstep(plan: Plan, table: Table, edit library: Library) {
 
     reports = slices.map(slice => slice.report())
     if next_step(reports, slices[0].round) is :declare_draws {
-      for slice in slices { library.add(slice.id, slice.declare_draws(reports)) }
+      for slice in slices { library.add(slice.id, slice.declare_draws(plan, reports)) }
       return
     }
 

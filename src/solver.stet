@@ -4,7 +4,7 @@ import ./bulletin { Bulletin, NodeCount, NodeId, Notice }
 import ./library { Library, Page }
 import ./plan { Plan, SliceId }
 import ./rounds { next_step }
-import ./slice { Batch, BatchId, Slice }
+import ./slice { Batch, BatchId, Slice, has_counted }
 
 // A slice on its way to a new owner, with the notice that the new owner will post.
 pub data Parcel { slice: Slice, notice: Notice }
@@ -19,6 +19,21 @@ pub type Solver {
   pub readonly bulletin: Bulletin,
   pub readonly library: Library,
 }
+  // So a parcel that has been taken once is refused ever after.
+  claim every method { @bulletin.remembers_handovers_of(old @bulletin) }
+
+// Each slice that was being worked on has only gone forward, or has finished. One that had been
+// given away hasn't been taken up again.
+spec fn keeps_counts(holdings: [Holding], earlier: [Holding]) -> Bool {
+  holdings.size == earlier.size and every id in 0..holdings.size {
+    match (earlier[id], holdings[id]) {
+      (:working(before), :working(after)) => after.follows(before)
+      (:unstarted, _) | (_, :nothing) => true
+      (:leaving(before), :leaving(after)) => identical(after, before)
+      else => false
+    }
+  }
+}
 
 pub fn Solver.new(plan: Plan, me: NodeId, nodes: NodeCount) -> Solver {
   bulletin = Bulletin(plan, nodes)
@@ -31,6 +46,14 @@ pub fn Solver.new(plan: Plan, me: NodeId, nodes: NodeCount) -> Solver {
 
 // Returns false if the slice isn't being worked on here. Its findings then mustn't be acknowledged.
 pub fn Solver.count(edit self, batch: Batch) -> Bool {
+  claim result == (old @holdings[batch.id.to] is :working(_))
+  claim if result {
+    @holdings[batch.id.to] is :working(slice)
+      and has_counted(slice.cells.value, batch.findings.value)
+  }
+
+  claim keeps_counts(@holdings, old @holdings)
+
   if edit @holdings[batch.id.to] is :working(slice) {
     slice.count(batch.findings.value)
     return true
@@ -40,11 +63,15 @@ pub fn Solver.count(edit self, batch: Batch) -> Bool {
 }
 
 pub fn Solver.acknowledge(edit self, batch: BatchId) {
+  claim keeps_counts(@holdings, old @holdings)
+
   if edit @holdings[batch.from] is :working(slice) { slice.acknowledge(batch) }
 }
 
 // A handover needs no acknowledgment of its own, as the new owner's notice is one.
 pub fn Solver.hear(edit self, gossip: Bulletin) {
+  claim keeps_counts(@holdings, old @holdings)
+
   @bulletin.merge(gossip)
   for id in 0..@holdings.size {
     if @holdings[id] is :leaving(parcel) and @has_arrived(parcel) { @holdings[id] = :nothing }
@@ -54,6 +81,11 @@ pub fn Solver.hear(edit self, gossip: Bulletin) {
 // There's no calling a handover off, since a silent receiver may already have the slice.
 pub fn Solver.hand_over(edit self, id: SliceId, to: NodeId) {
   require to != @me
+  claim @holdings[id] is :leaving(parcel)
+    and old @holdings[id] is :working(held)
+    and identical(parcel.slice, held)
+    and parcel.notice.owner == to
+    and parcel.notice.handovers == @bulletin.notices[id].handovers + 1
 
   :working(slice) = @holdings[id] else panic("the slice isn't being worked on here")
   current = @bulletin.notices[id]
@@ -63,6 +95,12 @@ pub fn Solver.hand_over(edit self, id: SliceId, to: NodeId) {
 
 pub fn Solver.adopt(edit self, parcel: Parcel) {
   require parcel.notice.owner == @me
+  claim @has_arrived(parcel)
+  claim if (old self).has_arrived(parcel) {
+    identical(self, old self)
+  } else {
+    @holdings[parcel.slice.id] is :working(held) and identical(held, parcel.slice)
+  }
 
   // A repeat has old counts, and the slice may have moved on since.
   if @has_arrived(parcel) { return }
@@ -92,6 +130,8 @@ pub fn Solver.queued(self) -> List<Batch> {
 
 // Takes each slice one step further, if it can be.
 pub fn Solver.work(edit self, plan: Plan) {
+  claim keeps_counts(@holdings, old @holdings)
+
   for id in 0..@holdings.size {
     match @holdings[id] {
       :unstarted => @start_if_ready(plan, id)
@@ -122,7 +162,7 @@ fn Solver.advance(edit self, plan: Plan, id: SliceId) {
     :wait => {}
     :next_round => slice.begin_next_round(plan)
     :declare_draws => {
-      @library.add(id, slice.declare_draws(reports))
+      @library.add(id, slice.declare_draws(plan, reports))
       @bulletin.post(id, Notice { ..notice, is_finished: true })
       @holdings[id] = :nothing
     }
