@@ -41,11 +41,7 @@ pub fn Bulletin.post(edit self, slice: SliceId, notice: Notice) {
 pub fn Bulletin.merge(edit self, other: Bulletin) {
   claim @remembers_handovers_of(old self)
 
-  for slice, notice in other.notices {
-    invariant @remembers_handovers_of(old self)
-
-    @post(slice, notice)
-  }
+  for slice, notice in other.notices { @post(slice, notice) }
 }
 
 // The latest report from each of a table's slices.

@@ -73,7 +73,6 @@ fn count_each(edit cells: List<Cell>, findings: [Finding]) {
 
   for at, finding in findings {
     invariant all_follow(cells, old cells) and has_counted(cells, findings[..at])
-    invariant if has_counted(old cells, findings) { cells == old cells }
 
     cells[finding.offset].count(finding.step, finding.reply)
   }
