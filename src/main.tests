@@ -55,7 +55,8 @@ test "each position is printed once, with the model's result and a legal move th
 }
 
 test "the summary counts the positions as the model does" with scenarios {
-  grid = Grid(5)
+  size = each(5, 6)  // Only the larger has draws.
+  grid = Grid(size)
   lengths = grid.solve(3)
   var expected = "table\tpositions\twins\tlosses\tdraws\tlongest\n"
   for (name, pieces) in [("1v1", 2), ("2v1", 3)] {
@@ -66,7 +67,9 @@ test "the summary counts the positions as the model does" with scenarios {
     expected.add("{setups.size - decided.size}\t{decided.max() else 0}\n")
   }
 
-  with_tool(() => { expect run_command("--size 5 --summary").stdout == expected })
+  with_tool(() => {
+    expect run_command("--size {size} --summary").stdout == expected
+  })
 }
 
 test "a seed repeats a run, and another seed changes the run but not the tables" with scenarios {

@@ -9,3 +9,11 @@ cmp alone shared
 
 # 32 squares have room for 992 + 29,760 + 287,680 + 215,760 positions, and there's a heading.
 test "$(wc -l < shared)" -eq 534193
+
+# Output that can't be written is reported.
+if [ -c /dev/full ]; then
+  code=0
+  "$PROGRAM" > /dev/full 2> err || code=$?
+  test "$code" -eq 1
+  grep -q 'the output is incomplete' err
+fi
