@@ -27,6 +27,5 @@
    counts.
 
 ## Other rules
-- A player who has no piece or no legal move has lost.
 - A jumped piece stays on the board until the move ends, and can't be jumped again.
 - There's no limit on a game's length. A draw means that neither side can force a win.
