@@ -46,6 +46,11 @@ pub spec fn Cell.has_counted(self, step: StepId) -> Bool {
   @outcome is not none or not @is_unresolved(step)
 }
 
+// It's decided in at least this many plies, so it's announced in this round or a later one.
+pub spec fn Cell.is_due_from(self, round: Int) -> Bool {
+  @outcome is some(:win(plies) | :loss(plies)) and plies >= round
+}
+
 // No step that was counted is unresolved again, and an outcome hasn't changed.
 pub spec fn Cell.follows(self, earlier: Cell) -> Bool {
   @unresolved & ~earlier.unresolved == 0 and (earlier.outcome is none or self == earlier)

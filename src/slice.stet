@@ -23,9 +23,17 @@ pub type Slice {
   // This round's batches that haven't been acknowledged.
   pub readonly outbox: List<Batch> = [],
 }
+  claim if @is_idle { @outbox.is_empty() }
+  claim every batch in @outbox { batch.id.from == @id and batch.id.round == @round }
+
+  // So an acknowledgment stands for just one batch.
+  claim every one in @outbox {
+    every other in @outbox { one.id != other.id or identical(one, other) }
+  }
 
 pub fn Slice.start(plan: Plan, id: SliceId, library: Library) -> Slice {
   proved require library.is_ready_for(plan, plan.table_of(id))
+  claim result.id == id and result.round == 0 and result.has_just_announced()
 
   cells = List.filled_by(plan.slice_size(id), offset => {
     first_cell(plan, library, plan.position_at(Address { slice: id, offset }))
@@ -60,6 +68,7 @@ pub spec fn has_counted(cells: [Cell], findings: [Finding]) -> Bool {
 
 pub fn Slice.count(edit self, findings: [Finding]) {
   claim @follows(old self) and has_counted(@cells.value, findings)
+  claim @round == old @round and @is_idle == old @is_idle and identical(@outbox, old @outbox)
 
   // A repeated batch changes nothing.
   claim if has_counted(old @cells.value, findings) { @cells.value == old @cells.value }
@@ -78,17 +87,34 @@ fn count_each(edit cells: List<Cell>, findings: [Finding]) {
   }
 }
 
-pub fn Slice.acknowledge(edit self, batch: BatchId) { @outbox.retain(queued => queued.id != batch) }
+pub fn Slice.acknowledge(edit self, batch: BatchId) {
+  claim @has_only_dropped(batch, old self)
+
+  @outbox.retain(queued => queued.id != batch)
+}
+
+// That batch has left the queue, and nothing else has changed.
+pub spec fn Slice.has_only_dropped(self, batch: BatchId, earlier: Slice) -> Bool {
+  @id == earlier.id
+    and @round == earlier.round
+    and @is_idle == earlier.is_idle
+    and identical(@cells, earlier.cells)
+    and (every queued in @outbox { earlier.outbox.has(queued) and queued.id != batch })
+    and every queued in earlier.outbox { queued.id == batch or @outbox.has(queued) }
+}
 
 // There's nothing to report until every finding of the round is acknowledged.
 pub fn Slice.report(self) -> Report? {
   claim (result is not none) == @outbox.is_empty()
+  claim if result is some(report) { report.round == @round and report.is_idle == @is_idle }
 
   if @outbox.is_empty() { Report { round: @round, is_idle: @is_idle } } else { none }
 }
 
 pub fn Slice.begin_next_round(edit self, plan: Plan) {
   proved require @outbox.is_empty()
+  claim @id == old @id and @round == old @round + 1 and identical(@cells, old @cells)
+  claim @has_just_announced()
 
   @round += 1
   @announce(plan)
@@ -98,14 +124,36 @@ pub fn Slice.begin_next_round(edit self, plan: Plan) {
 pub fn Slice.declare_draws(self, plan: Plan, reports: [Report?]) -> Page {
   proved require @outbox.is_empty()
   proved require reports.size == plan.slices_per_table and is_quiet(reports, @round)
+  claim @is_written_on(result)
 
   Frozen.of(@cells.map(cell => cell.outcome else :draw))
 }
 
+// The page has each result that was found, and a draw for every other position.
+pub spec fn Slice.is_written_on(self, page: Page) -> Bool {
+  page.size == @cells.size
+    and every at, cell in @cells.value { page.value[at] == (cell.outcome else :draw) }
+}
+
+// No position is left to announce, in this round or a later one.
+pub spec fn Slice.has_nothing_to_tell(self) -> Bool {
+  every cell in @cells.value { not cell.is_due_from(@round) }
+}
+
+// This is how a slice begins each round.
+pub spec fn Slice.has_just_announced(self) -> Bool { @is_idle == @has_nothing_to_tell() }
+
 // Queues a finding for each step into a position that's decided in as many plies as the round.
 fn Slice.announce(edit self, plan: Plan) {
+  proved require @outbox.is_empty()
+  claim @id == old @id and @round == old @round and identical(@cells, old @cells)
+  claim @has_just_announced()
+
   var by_slice = Map<SliceId, List<Finding>>(), is_idle = true
   for offset, cell in @cells.value {
+    invariant is_idle == every at in 0..offset { not @cells.value[at].is_due_from(@round) }
+    invariant if is_idle { by_slice.is_empty() }
+
     reply = cell.outcome else continue
     plies = reply.plies() else panic("a cell never holds a draw")
     if plies >= @round { is_idle = false }
