@@ -98,13 +98,18 @@ pub fn Board.legal_steps(self, position: Position) -> Steps {
   steps
 }
 
-// Visits each position that leads to this one by a legal step, with that step.
-pub fn Board.each_predecessor(self, position: Position, visit: fn(Position, StepId)) {
+// Each position that leads to this one by a legal step, with that step.
+pub fn Board.predecessors(self, position: Position) -> List<(Position, StepId)> {
+  var found = List<(Position, StepId)>()
   @each_step(position, position.waiter, (now_on, back, came_from) => {
     mover = (position.waiter & ~only(now_on)) | only(came_from)
     earlier = Position { mover, waiter: position.mover }
-    if not @must_capture(earlier) { visit(earlier, step_id(mover, came_from, back.opposite())) }
+    if not @must_capture(earlier) {
+      found.push((earlier, step_id(mover, came_from, back.opposite())))
+    }
   })
+
+  found
 }
 
 fn step_id(mover: Squares, from: Square, direction: Direction) -> StepId {

@@ -58,12 +58,12 @@ test "going backward finds each legal step exactly once, under its own id" {
   positions = Grid.new(size).setups(pieces).map(position_of)
   var found = Map<Position, Steps>()
   for position in positions {
-    board.each_predecessor(position, (earlier, step) => {
+    for (earlier, step) in board.predecessors(position) {
       expect board.moves(earlier).any(move => earlier.after(move) == position)
       edit steps = found.get_or_insert(earlier, 0)
       expect (steps >> step) & 1 == 0
       steps |= u32(1) << step
-    })
+    }
   }
 
   for position in positions {

@@ -29,6 +29,10 @@ pub fn Cell.count(edit self, step: StepId, reply: Outcome) {
   claim if not is_news { self == old self }
   claim if is_news { @unresolved_count() == (old self).unresolved_count() - 1 }
   claim if is_news { not @is_unresolved(step) }
+  claim every other: StepId {
+    other == step or @is_unresolved(other) == (old self).is_unresolved(other)
+  }
+
   claim @follows(old self)
 
   claim if is_news { (@outcome is some(:win(_))) == (reply is :loss(_)) }

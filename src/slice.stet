@@ -66,8 +66,19 @@ pub spec fn has_counted(cells: [Cell], findings: [Finding]) -> Bool {
   }
 }
 
+// No step has been counted without a finding about it.
+spec fn counts_only(cells: [Cell], earlier: [Cell], findings: [Finding]) -> Bool {
+  cells.size == earlier.size and every at in 0..cells.size {
+    every step: StepId {
+      cells[at].is_unresolved(step) == earlier[at].is_unresolved(step)
+        or any finding in findings { finding.offset == at and finding.step == step }
+    }
+  }
+}
+
 pub fn Slice.count(edit self, findings: [Finding]) {
   claim @follows(old self) and has_counted(@cells.value, findings)
+  claim counts_only(@cells.value, old @cells.value, findings)
   claim @round == old @round and @is_idle == old @is_idle and identical(@outbox, old @outbox)
 
   // A repeated batch changes nothing.
@@ -78,10 +89,12 @@ pub fn Slice.count(edit self, findings: [Finding]) {
 
 fn count_each(edit cells: List<Cell>, findings: [Finding]) {
   claim all_follow(cells, old cells) and has_counted(cells, findings)
+  claim counts_only(cells, old cells, findings)
   claim if has_counted(old cells, findings) { cells == old cells }
 
   for at, finding in findings {
     invariant all_follow(cells, old cells) and has_counted(cells, findings[..at])
+    invariant counts_only(cells, old cells, findings)
 
     cells[finding.offset].count(finding.step, finding.reply)
   }
@@ -149,21 +162,40 @@ fn Slice.announce(edit self, plan: Plan) {
   claim @id == old @id and @round == old @round and identical(@cells, old @cells)
   claim @has_just_announced()
 
+  // The queue gets every finding that's due, and no other.
+  claim every offset, cell in @cells.value {
+    if cell.outcome is some(reply) and reply.plies() == @round {
+      every (to, finding) in findings_about(plan, Address { slice: @id, offset }, reply) {
+        any batch in @outbox { batch.id.to == to and batch.findings.value.has(finding) }
+      }
+    }
+  }
+
+  claim every batch in @outbox {
+    every finding in batch.findings.value { @is_due(plan, batch.id.to, finding) }
+  }
+
   var by_slice = Map<SliceId, List<Finding>>(), is_idle = true
   for offset, cell in @cells.value {
     invariant is_idle == every at in 0..offset { not @cells.value[at].is_due_from(@round) }
     invariant if is_idle { by_slice.is_empty() }
+    invariant every at in 0..offset {
+      if @cells.value[at].outcome is some(reply) and reply.plies() == @round {
+        every (to, finding) in findings_about(plan, Address { slice: @id, offset: at }, reply) {
+          by_slice.get(to) is some(findings) and findings.has(finding)
+        }
+      }
+    }
+
+    invariant every to, findings in by_slice {
+      every finding in findings { @is_due(plan, to, finding) }
+    }
 
     reply = cell.outcome else continue
     plies = reply.plies() else panic("a cell never holds a draw")
     if plies >= @round { is_idle = false }
     if plies != @round { continue }
-    position = plan.position_at(Address { slice: @id, offset })
-    plan.board.each_predecessor(position, (earlier, step) => {
-      address = plan.address_of(earlier)
-      by_slice.get_or_insert(address.slice, [])
-        .push(Finding { offset: address.offset, step, reply })
-    })
+    gather(findings_about(plan, Address { slice: @id, offset }, reply), edit by_slice)
   }
 
   @is_idle = is_idle
@@ -171,4 +203,36 @@ fn Slice.announce(edit self, plan: Plan) {
     id = BatchId { from: @id, to, round: @round }
     @outbox.push(Batch { id, findings: Frozen.of(findings) })
   }
+}
+
+spec fn Slice.is_due(self, plan: Plan, to: SliceId, finding: Finding) -> Bool {
+  any offset, cell in @cells.value {
+    cell.outcome is some(reply)
+      and reply.plies() == @round
+      and findings_about(plan, Address { slice: @id, offset }, reply) returns _
+      and findings_about(plan, Address { slice: @id, offset }, reply).has((to, finding))
+  }
+}
+
+fn gather(news: [(SliceId, Finding)], edit by_slice: Map<SliceId, List<Finding>>) {
+  claim every (to, finding) in news { by_slice.get(to) is some(findings) and findings.has(finding) }
+  claim every to, earlier in old by_slice {
+    every finding in earlier { by_slice.get(to) is some(findings) and findings.has(finding) }
+  }
+
+  claim every to, findings in by_slice {
+    every finding in findings {
+      news.has((to, finding)) or ((old by_slice).get(to) is some(earlier) and earlier.has(finding))
+    }
+  }
+
+  for (to, finding) in news { by_slice.get_or_insert(to, []).push(finding) }
+}
+
+// What to tell the positions one step before this one, and the slice that has each.
+fn findings_about(plan: Plan, decided: Address, reply: Outcome) -> List<(SliceId, Finding)> {
+  plan.board.predecessors(plan.position_at(decided)).map(((earlier, step)) => {
+    address = plan.address_of(earlier)
+    (address.slice, Finding { offset: address.offset, step, reply })
+  })
 }
