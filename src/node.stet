@@ -38,6 +38,19 @@ pub type Node {
 pub fn Node.boot(disk: Solver) -> Node { Node { solver: disk } }
 
 pub fn Node.receive(edit self, envelope: Envelope) {
+  // A batch is acknowledged just if its slice is worked on here, and then it has been counted.
+  claim if envelope.message is :findings(batch)
+      and old @solver.holdings[batch.id.to] is :working(_) {
+    @solver.has_counted(batch)
+      and @replies
+        == old @replies
+          + [Envelope { from: @solver.me, to: envelope.from, message: :counted(batch.id) }]
+  } else {
+    every reply in @replies {
+      reply.message is not :counted(_) or (old @replies).has(reply)
+    }
+  }
+
   match envelope.message {
     :findings(batch) => if @solver.count(batch) { @reply(envelope.from, :counted(batch.id)) }
     :counted(batch) => @solver.acknowledge(batch)

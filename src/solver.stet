@@ -21,15 +21,18 @@ pub type Solver {
 }
   // So a parcel that has been taken once is refused ever after.
   claim every method { @bulletin.remembers_handovers_of(old @bulletin) }
+  claim every method except [hand_over, adopt] { @keeps_slices_of(old self) }
 
-// Each slice that was being worked on has only gone forward, or has finished. One that had been
-// given away hasn't been taken up again.
-spec fn keeps_counts(holdings: [Holding], earlier: [Holding]) -> Bool {
-  holdings.size == earlier.size and every id in 0..holdings.size {
-    match (earlier[id], holdings[id]) {
+// Each slice that was being worked on has only gone forward. None has been let go until it had
+// finished or arrived, and none that had been given away has been taken up again.
+spec fn Solver.keeps_slices_of(self, earlier: Solver) -> Bool {
+  @holdings.size == earlier.holdings.size and every id in 0..@holdings.size {
+    match (earlier.holdings[id], @holdings[id]) {
+      (:nothing, :nothing) | (:unstarted, :unstarted) | (:unstarted, :working(_)) => true
       (:working(before), :working(after)) => after.follows(before)
-      (:unstarted, _) | (_, :nothing) => true
+      (:unstarted | :working(_), :nothing) => @library.has(id)
       (:leaving(before), :leaving(after)) => identical(after, before)
+      (:leaving(parcel), :nothing) => @has_arrived(parcel)
       else => false
     }
   }
@@ -47,12 +50,7 @@ pub fn Solver.new(plan: Plan, me: NodeId, nodes: NodeCount) -> Solver {
 // Returns false if the slice isn't being worked on here. Its findings then mustn't be acknowledged.
 pub fn Solver.count(edit self, batch: Batch) -> Bool {
   claim result == (old @holdings[batch.id.to] is :working(_))
-  claim if result {
-    @holdings[batch.id.to] is :working(slice)
-      and has_counted(slice.cells.value, batch.findings.value)
-  }
-
-  claim keeps_counts(@holdings, old @holdings)
+  claim if result { @has_counted(batch) }
 
   if edit @holdings[batch.id.to] is :working(slice) {
     slice.count(batch.findings.value)
@@ -62,16 +60,17 @@ pub fn Solver.count(edit self, batch: Batch) -> Bool {
   false
 }
 
-pub fn Solver.acknowledge(edit self, batch: BatchId) {
-  claim keeps_counts(@holdings, old @holdings)
+pub spec fn Solver.has_counted(self, batch: Batch) -> Bool {
+  @holdings.get(batch.id.to) is some(:working(slice))
+    and has_counted(slice.cells.value, batch.findings.value)
+}
 
+pub fn Solver.acknowledge(edit self, batch: BatchId) {
   if edit @holdings[batch.from] is :working(slice) { slice.acknowledge(batch) }
 }
 
 // A handover needs no acknowledgment of its own, as the new owner's notice is one.
 pub fn Solver.hear(edit self, gossip: Bulletin) {
-  claim keeps_counts(@holdings, old @holdings)
-
   @bulletin.merge(gossip)
   for id in 0..@holdings.size {
     if @holdings[id] is :leaving(parcel) and @has_arrived(parcel) { @holdings[id] = :nothing }
@@ -130,9 +129,9 @@ pub fn Solver.queued(self) -> List<Batch> {
 
 // Takes each slice one step further, if it can be.
 pub fn Solver.work(edit self, plan: Plan) {
-  claim keeps_counts(@holdings, old @holdings)
-
   for id in 0..@holdings.size {
+    invariant @keeps_slices_of(old self)
+
     match @holdings[id] {
       :unstarted => @start_if_ready(plan, id)
       :working(_) => @advance(plan, id)
@@ -142,11 +141,15 @@ pub fn Solver.work(edit self, plan: Plan) {
 
   // Findings between two slices here have no need of the network.
   for batch in @queued() {
+    invariant @keeps_slices_of(old self)
+
     if @count(batch) { @acknowledge(batch.id) }
   }
 }
 
 fn Solver.start_if_ready(edit self, plan: Plan, id: SliceId) {
+  proved require @holdings.get(id) is some(:unstarted)
+
   if @library.is_ready_for(plan, plan.table_of(id)) {
     @holdings[id] = :working(Slice.start(plan, id, @library))
   }
