@@ -3,7 +3,7 @@
 import random
 import ./bulletin { Bulletin, NodeCount, NodeId }
 import ./network { Links, Network, Percent, strikes }
-import ./node { Job, Node, Tick }
+import ./node { Envelope, Job, Node, Tick }
 import ./plan { Plan }
 import ./solver { Solver }
 
@@ -49,13 +49,10 @@ pub fn Cluster.is_done(self) -> Bool {
 
 pub fn Cluster.tick(edit self) {
   @now += 1
-  for envelope in @network.take_arrivals(@now) {
-    if edit @machines[envelope.to].power is :on(node) { node.receive(envelope) }
-  }
-
+  var arrivals = by_recipient(@network.take_arrivals(@now))
   for id in 0..@machines.size {
     match @machines[id].power {
-      :on(_) => @run(id)
+      :on(_) => @run(id, arrivals.swap_remove(id) else [])
       :off_until(restart) => if @now >= restart {
         @machines[id].power = :on(Node.boot(@machines[id].disk))
       }
@@ -63,11 +60,18 @@ pub fn Cluster.tick(edit self) {
   }
 }
 
+fn by_recipient(take envelopes: List<Envelope>) -> Map<NodeId, List<Envelope>> {
+  var piles = Map<NodeId, List<Envelope>>()
+  for envelope in take envelopes { piles.get_or_insert(envelope.to, []).push(envelope) }
+  piles
+}
+
 // Half of the crashes strike before the save, and undo all that the computer has heard and done in
 // this tick. The others strike after it, partway through sending.
-fn Cluster.run(edit self, id: NodeId) {
+fn Cluster.run(edit self, id: NodeId, inbox: [Envelope]) {
   edit machine = @machines[id]
   :on(node) = edit machine.power else panic("the computer is off")
+  for envelope in inbox { node.receive(envelope) }
   node.work(@job)
   if strikes(@conditions.handovers, edit @rng) { hand_over_any(edit node, @job.nodes, edit @rng) }
 
