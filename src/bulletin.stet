@@ -40,6 +40,9 @@ pub fn Bulletin.post(edit self, slice: SliceId, notice: Notice) {
 
 pub fn Bulletin.merge(edit self, other: Bulletin) {
   claim @remembers_handovers_of(old self)
+  claim every slice, notice in @notices {
+    notice == (old @notices)[slice] or other.notices.get(slice) == notice
+  }
 
   for slice, notice in other.notices { @post(slice, notice) }
 }

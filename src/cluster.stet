@@ -2,8 +2,9 @@
 // of each other only through messages.
 import random
 import ./bulletin { Bulletin, NodeCount, NodeId }
+import ./ledger { Ledger }
 import ./network { Links, Network, Percent, strikes }
-import ./node { Envelope, Job, Node, Tick }
+import ./node { Envelope, Job, Node, Tick, all_fit, mail_still_fits }
 import ./plan { Plan }
 import ./solver { Solver }
 
@@ -21,6 +22,15 @@ const max_downtime = 20
 pub type Power = on(Node) | off_until(Tick)
 pub data Machine { disk: Solver, power: Power = :off_until(0) }
 
+// Between its turns, a computer has nothing left to send.
+spec fn Machine.fits(self, ledger: Ledger, id: NodeId) -> Bool {
+  @disk.me == id
+    and @disk.fits(ledger)
+    and if @power is :on(node) {
+      node.solver.me == id and node.solver.fits(ledger) and node.replies.is_empty()
+    }
+}
+
 pub type Cluster {
   pub readonly job: Job,
   conditions: Conditions,
@@ -29,7 +39,13 @@ pub type Cluster {
   pub readonly network: Network,
   pub readonly now: Tick = 0,
   pub readonly crash_count: Int = 0,
+  pub readonly ledger: ProofOnly<Ledger>,
 }
+  claim identical(@ledger.plan, @job.plan)
+    and @ledger.nodes == @job.nodes
+    and @job.nodes == @machines.size
+  claim @ledger.is_sound() and @network.fits(@ledger)
+  claim every id, machine in @machines { machine.fits(@ledger, id) }
 
 pub fn Cluster.new(take plan: Plan, conditions: Conditions) -> Cluster {
   Conditions { nodes, seed, links, .. } = conditions
@@ -37,6 +53,7 @@ pub fn Cluster.new(take plan: Plan, conditions: Conditions) -> Cluster {
     conditions,
     rng: random.stream(seed, 1),
     machines: List.filled_by(nodes, me => Machine { disk: Solver(plan, me, nodes) }),
+    ledger: proof_only(Ledger.first(plan, nodes)),
     job: Job { plan, nodes, patience: 2 * links.max_delay },
     network: Network(links, random.stream(seed, 0)),
   }
@@ -49,18 +66,31 @@ pub fn Cluster.is_done(self) -> Bool {
 
 pub fn Cluster.tick(edit self) {
   @now += 1
-  var arrivals = by_recipient(@network.take_arrivals(@now))
+  var arrivals = by_recipient(@network.take_arrivals(@now), @ledger)
   for id in 0..@machines.size {
+    invariant every _, inbox in arrivals { all_fit(inbox, @ledger) }
+
+    spec before = @ledger
     match @machines[id].power {
       :on(_) => @run(id, arrivals.swap_remove(id) else [])
       :off_until(restart) => if @now >= restart {
         @machines[id].power = :on(Node.boot(@machines[id].disk))
       }
     }
+
+    prove every _, inbox in arrivals { all_fit(inbox, @ledger) } by {
+      mail_still_fits(inbox, before, @ledger, id)
+    }
   }
 }
 
-fn by_recipient(take envelopes: List<Envelope>) -> Map<NodeId, List<Envelope>> {
+fn by_recipient(
+  take envelopes: List<Envelope>,
+  ledger: ProofOnly<Ledger>,
+) -> Map<NodeId, List<Envelope>> {
+  proved require all_fit(envelopes, ledger)
+  claim every _, pile in result { all_fit(pile, ledger) }
+
   var piles = Map<NodeId, List<Envelope>>()
   for envelope in take envelopes { piles.get_or_insert(envelope.to, []).push(envelope) }
   piles
@@ -69,17 +99,31 @@ fn by_recipient(take envelopes: List<Envelope>) -> Map<NodeId, List<Envelope>> {
 // Half of the crashes strike before the save, and undo all that the computer has heard and done in
 // this tick. The others strike after it, partway through sending.
 fn Cluster.run(edit self, id: NodeId, inbox: [Envelope]) {
+  proved require all_fit(inbox, @ledger)
+  claim @ledger.comes_from(old @ledger, id) and @machines.size == old @machines.size
+
   edit machine = @machines[id]
   :on(node) = edit machine.power else panic("the computer is off")
-  for envelope in inbox { node.receive(envelope) }
+  node.catch_up(@ledger)
+  receive_all(edit node, inbox)
   node.work(@job)
   if strikes(@conditions.handovers, edit @rng) { hand_over_any(edit node, @job.nodes, edit @rng) }
 
   is_crashing = strikes(@conditions.crashes, edit @rng)
   if not is_crashing or strikes(50, edit @rng) {
     var mail = node.save_and_send(@job, edit machine.disk, @now)
+    @ledger = machine.disk.ledger
+    prove @ledger.comes_from(old @ledger, id)
+    prove every _, envelopes in @network.in_flight { all_fit(envelopes, @ledger) } by {
+      mail_still_fits(envelopes, old @ledger, @ledger, id)
+    }
+
     if is_crashing { mail.truncate(@rng.between(0, mail.size)) }
-    for envelope in take mail { @network.send(envelope, @now) }
+    for envelope in take mail {
+      invariant @network.fits(@ledger)
+
+      @network.send(envelope, @now)
+    }
   }
 
   if is_crashing {
@@ -88,8 +132,24 @@ fn Cluster.run(edit self, id: NodeId, inbox: [Envelope]) {
   }
 }
 
+fn receive_all(edit node: Node, inbox: [Envelope]) {
+  proved require all_fit(inbox, node.solver.ledger)
+  claim node.solver.me == old node.solver.me
+    and node.solver.ledger.comes_from(old node.solver.ledger, node.solver.me)
+
+  for envelope in inbox {
+    invariant node.solver.me == old node.solver.me
+      and node.solver.ledger.comes_from(old node.solver.ledger, node.solver.me)
+
+    proof mail_still_fits(inbox, old node.solver.ledger, node.solver.ledger, node.solver.me)
+    node.receive(envelope)
+  }
+}
+
 // The club wants some of its computer back, and picks a slice and another club to take it.
 fn hand_over_any(edit node: Node, nodes: NodeCount, edit rng: random.Rng) {
+  proved require nodes == node.solver.ledger.nodes
+
   if nodes == 1 { return }
   slice = rng.choice(node.solver.slices_in_work()) else return
   node.hand_over(slice, (node.solver.me + rng.between(1, nodes - 1)) % nodes)

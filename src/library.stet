@@ -9,7 +9,7 @@ pub type Page = Frozen<List<Outcome>>
 // A position's outcome and a move that achieves it, unless the game is over.
 pub data Answer { outcome: Outcome, move: Move? }
 
-pub type Library { pages: List<Page?> }
+pub type Library { pub readonly pages: List<Page?> }
 
 pub fn Library.new(plan: Plan) -> Library {
   Library { pages: List<Page?>.filled(plan.slice_count(), none) }

@@ -1,6 +1,7 @@
 // A simulated network, which loses, repeats, delays and reorders messages.
 import random
-import ./node { Envelope, Tick }
+import ./ledger { Ledger }
+import ./node { Envelope, Tick, all_fit }
 
 // A fault that always struck would let nothing finish.
 pub type Percent = Int where 0 <= it <= 99
@@ -22,11 +23,23 @@ pub type Network {
   pub readonly traffic: Traffic = Traffic {},
 }
 
+pub spec fn Network.carries(self, envelope: Envelope) -> Bool {
+  any _, envelopes in @in_flight { envelopes.has(envelope) }
+}
+
+pub spec fn Network.fits(self, ledger: Ledger) -> Bool {
+  every _, envelopes in @in_flight { all_fit(envelopes, ledger) }
+}
+
 pub fn Network.new(links: Links, take rng: random.Rng) -> Network { Network { links, rng } }
 
 pub fn strikes(chance: Percent, edit rng: random.Rng) -> Bool { rng.below(100) < chance }
 
 pub fn Network.send(edit self, take envelope: Envelope, now: Tick) {
+  claim every ledger: Ledger {
+    if (old self).fits(ledger) and envelope.fits(ledger) { @fits(ledger) }
+  }
+
   @traffic.sent += 1
   if strikes(@links.loss, edit @rng) {
     @traffic.lost += 1
@@ -47,6 +60,10 @@ fn Network.schedule(edit self, take envelope: Envelope, now: Tick, max_delay: In
 }
 
 pub fn Network.take_arrivals(edit self, now: Tick) -> List<Envelope> {
+  claim every ledger: Ledger {
+    if (old self).fits(ledger) { @fits(ledger) and all_fit(result, ledger) }
+  }
+
   var arrivals = @in_flight.swap_remove(now) else []
   @rng.shuffle(edit arrivals)
   arrivals

@@ -4,6 +4,7 @@
 // needs an answer keeps asking. The computer may also crash at any moment, so it says nothing that
 // it hasn't saved.
 import ./bulletin { Bulletin, NodeCount, NodeId }
+import ./ledger { Ledger }
 import ./library { Page }
 import ./plan { Plan, SliceId }
 import ./slice { Batch, BatchId }
@@ -21,6 +22,25 @@ pub type Message =
 
 pub data Envelope { from: NodeId, to: NodeId, message: Message }
 
+// What the message says is true. It stays true, so it can do no harm however late it arrives.
+pub spec fn Envelope.fits(self, ledger: Ledger) -> Bool {
+  match @message {
+    :findings(_) | :counted(_) | :page_wanted(_) => true
+    :gossip(bulletin) => ledger.bears_out(bulletin)
+    :parcel(parcel) => ledger.has_packed(parcel)
+    :page(slice, _) => ledger.has_finished(slice)
+  }
+}
+
+pub spec fn all_fit(mail: [Envelope], ledger: Ledger) -> Bool {
+  every envelope in mail { envelope.fits(ledger) }
+}
+
+pub proof fn mail_still_fits(mail: [Envelope], earlier: Ledger, later: Ledger, actor: NodeId) {
+  require earlier.is_sound(), later.comes_from(earlier, actor), all_fit(mail, earlier)
+  claim all_fit(mail, later)
+}
+
 // What every computer is told before it begins. `patience` is how long to wait before asking again.
 pub data Job { plan: Plan, nodes: NodeCount, patience: Tick }
 
@@ -30,14 +50,26 @@ type Request = batch(BatchId) | parcel(SliceId) | page(SliceId)
 // This is all in memory, and a crash loses it.
 pub type Node {
   pub readonly solver: Solver,
-  replies: List<Envelope> = [],
+  pub readonly replies: List<Envelope> = [],
   last_asked: Map<Request, Tick> = Map(),
 }
+  claim all_fit(@replies, @solver.ledger)
+  claim every method except [catch_up] { @solver.ledger.comes_from(old @solver.ledger, @solver.me) }
+  claim every method { @solver.me == old @solver.me }
 
 // Starts from what was last saved, whether for the first time or after a crash.
 pub fn Node.boot(disk: Solver) -> Node { Node { solver: disk } }
 
+pub fn Node.catch_up(edit self, ledger: ProofOnly<Ledger>) {
+  proved require ledger.is_sound() and @solver.fits(ledger) and @replies.is_empty()
+  claim identical(@solver.ledger, ledger)
+
+  @solver.catch_up(ledger)
+}
+
 pub fn Node.receive(edit self, envelope: Envelope) {
+  proved require envelope.fits(@solver.ledger)
+
   // A batch is acknowledged just if its slice is worked on here, and then it has been counted.
   claim if envelope.message is :findings(batch)
       and old @solver.holdings[batch.id.to] is :working(_) {
@@ -64,16 +96,23 @@ pub fn Node.receive(edit self, envelope: Envelope) {
 }
 
 fn Node.reply(edit self, to: NodeId, take message: Message) {
+  proved require Envelope { from: @solver.me, to, message }.fits(@solver.ledger)
+
   @replies.push(Envelope { from: @solver.me, to, message })
 }
 
 pub fn Node.work(edit self, job: Job) { @solver.work(job.plan) }
 
-pub fn Node.hand_over(edit self, slice: SliceId, to: NodeId) { @solver.hand_over(slice, to) }
+pub fn Node.hand_over(edit self, slice: SliceId, to: NodeId) {
+  proved require to < @solver.ledger.nodes
+
+  @solver.hand_over(slice, to)
+}
 
 // This is the only way for a message to leave, so no crash can take back an acknowledgment.
 pub fn Node.save_and_send(edit self, job: Job, edit disk: Solver, now: Tick) -> List<Envelope> {
   claim identical(disk, old @solver) and identical(@solver, disk)
+  claim all_fit(result, disk.ledger) and @replies.is_empty()
 
   disk = copy @solver
   var mail = replace(edit @replies, [])
@@ -100,6 +139,8 @@ pub fn Node.save_and_send(edit self, job: Job, edit disk: Solver, now: Tick) -> 
 
 // Everything that this computer is waiting for. Every computer collects every finished slice.
 fn Node.unanswered(self) -> List<(Request, Envelope)> {
+  claim every (_, envelope) in result { envelope.fits(@solver.ledger) }
+
   var requests = List<(Request, Envelope)>()
   for batch in @solver.queued() {
     requests.push((:batch(batch.id), @to_owner(batch.id.to, :findings(batch))))

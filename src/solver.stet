@@ -1,6 +1,7 @@
 // The work of one computer: the slices that it holds, and when each may start, go on and finish.
 // All of this is saved, and saved as a whole.
 import ./bulletin { Bulletin, NodeCount, NodeId, Notice }
+import ./ledger { Ledger }
 import ./library { Library, Page }
 import ./plan { Plan, SliceId }
 import ./rounds { next_step }
@@ -18,10 +19,26 @@ pub type Solver {
   pub readonly holdings: List<Holding>,
   pub readonly bulletin: Bulletin,
   pub readonly library: Library,
+
+  // How everything stood when this computer last had a turn.
+  pub readonly ledger: ProofOnly<Ledger>,
 }
+  claim @ledger.is_sound() and @fits(@ledger)
+  claim every method except [catch_up] { @ledger.comes_from(old @ledger, @me) }
+  claim every method { @me == old @me }
+
   // So a parcel that has been taken once is refused ever after.
   claim every method { @bulletin.remembers_handovers_of(old @bulletin) }
   claim every method except [hand_over, adopt] { @keeps_slices_of(old self) }
+
+pub spec fn Solver.fits(self, ledger: Ledger) -> Bool {
+  @holdings.size == ledger.entries.size
+    and @bulletin.notices.size == @holdings.size
+    and @library.pages.size == @holdings.size
+    and every id in 0..@holdings.size {
+      ledger.entries[id].allows(id, @me, @holdings[id], @bulletin.notices[id], @library.pages[id])
+    }
+}
 
 // Each slice that was being worked on has only gone forward. None has been let go until it had
 // finished or arrived, and none that had been given away has been taken up again.
@@ -39,12 +56,28 @@ spec fn Solver.keeps_slices_of(self, earlier: Solver) -> Bool {
 }
 
 pub fn Solver.new(plan: Plan, me: NodeId, nodes: NodeCount) -> Solver {
+  claim result.me == me and identical(result.ledger, Ledger.first(plan, nodes))
+
   bulletin = Bulletin(plan, nodes)
   holdings = bulletin.notices.map(notice => {
     if notice.owner == me { Holding.unstarted } else { Holding.nothing }
   })
 
-  Solver { me, holdings, bulletin, library: Library(plan) }
+  Solver {
+    me,
+    holdings,
+    bulletin,
+    library: Library(plan),
+    ledger: proof_only(Ledger.first(plan, nodes)),
+  }
+}
+
+// Does nothing at run time. It lets the proofs see what the other computers have done meanwhile.
+pub fn Solver.catch_up(edit self, ledger: ProofOnly<Ledger>) {
+  proved require ledger.is_sound() and @fits(ledger)
+  claim identical(@ledger, ledger)
+
+  @ledger = ledger
 }
 
 // Returns false if the slice isn't being worked on here. Its findings then mustn't be acknowledged.
@@ -54,6 +87,7 @@ pub fn Solver.count(edit self, batch: Batch) -> Bool {
 
   if edit @holdings[batch.id.to] is :working(slice) {
     slice.count(batch.findings.value)
+    @ledger = proof_only(@ledger.with_holding(batch.id.to, @holdings[batch.id.to]))
     return true
   }
 
@@ -66,11 +100,17 @@ pub spec fn Solver.has_counted(self, batch: Batch) -> Bool {
 }
 
 pub fn Solver.acknowledge(edit self, batch: BatchId) {
-  if edit @holdings[batch.from] is :working(slice) { slice.acknowledge(batch) }
+  if edit @holdings[batch.from] is :working(slice) {
+    slice.acknowledge(batch)
+    @ledger = proof_only(@ledger.with_holding(batch.from, @holdings[batch.from]))
+  }
 }
 
 // A handover needs no acknowledgment of its own, as the new owner's notice is one.
 pub fn Solver.hear(edit self, gossip: Bulletin) {
+  proved require @ledger.bears_out(gossip)
+  claim identical(@ledger, old @ledger)
+
   @bulletin.merge(gossip)
   for id in 0..@holdings.size {
     if @holdings[id] is :leaving(parcel) and @has_arrived(parcel) { @holdings[id] = :nothing }
@@ -80,6 +120,7 @@ pub fn Solver.hear(edit self, gossip: Bulletin) {
 // There's no calling a handover off, since a silent receiver may already have the slice.
 pub fn Solver.hand_over(edit self, id: SliceId, to: NodeId) {
   require to != @me
+  proved require to < @ledger.nodes
   claim @holdings[id] is :leaving(parcel)
     and old @holdings[id] is :working(held)
     and identical(parcel.slice, held)
@@ -90,10 +131,12 @@ pub fn Solver.hand_over(edit self, id: SliceId, to: NodeId) {
   current = @bulletin.notices[id]
   notice = Notice { ..current, owner: to, handovers: current.handovers + 1 }
   @holdings[id] = :leaving(Parcel { slice: copy slice, notice })
+  @ledger = proof_only(@ledger.with_holding(id, @holdings[id]))
 }
 
 pub fn Solver.adopt(edit self, parcel: Parcel) {
   require parcel.notice.owner == @me
+  proved require @ledger.has_packed(parcel)
   claim @has_arrived(parcel)
   claim if (old self).has_arrived(parcel) {
     identical(self, old self)
@@ -105,9 +148,10 @@ pub fn Solver.adopt(edit self, parcel: Parcel) {
   if @has_arrived(parcel) { return }
   @holdings[parcel.slice.id] = :working(parcel.slice)
   @bulletin.post(parcel.slice.id, parcel.notice)
+  @ledger = proof_only(@ledger.with_arrival(parcel))
 }
 
-fn Solver.has_arrived(self, parcel: Parcel) -> Bool {
+pub fn Solver.has_arrived(self, parcel: Parcel) -> Bool {
   @bulletin.notices[parcel.slice.id].handovers >= parcel.notice.handovers
 }
 
@@ -115,7 +159,11 @@ pub fn Solver.slices_in_work(self) -> List<SliceId> {
   @holdings.filter_map(holding => if holding is :working(slice) { slice.id } else { none })
 }
 
-pub fn Solver.shelve(edit self, slice: SliceId, page: Page) { @library.add(slice, page) }
+pub fn Solver.shelve(edit self, slice: SliceId, page: Page) {
+  proved require @ledger.has_finished(slice)
+
+  @library.add(slice, page)
+}
 
 // The batches that wait for an acknowledgment.
 pub fn Solver.queued(self) -> List<Batch> {
@@ -130,7 +178,7 @@ pub fn Solver.queued(self) -> List<Batch> {
 // Takes each slice one step further, if it can be.
 pub fn Solver.work(edit self, plan: Plan) {
   for id in 0..@holdings.size {
-    invariant @keeps_slices_of(old self)
+    invariant @keeps_slices_of(old self) and @ledger.comes_from(old @ledger, @me)
 
     match @holdings[id] {
       :unstarted => @start_if_ready(plan, id)
@@ -141,7 +189,7 @@ pub fn Solver.work(edit self, plan: Plan) {
 
   // Findings between two slices here have no need of the network.
   for batch in @queued() {
-    invariant @keeps_slices_of(old self)
+    invariant @keeps_slices_of(old self) and @ledger.comes_from(old @ledger, @me)
 
     if @count(batch) { @acknowledge(batch.id) }
   }
@@ -152,6 +200,7 @@ fn Solver.start_if_ready(edit self, plan: Plan, id: SliceId) {
 
   if @library.is_ready_for(plan, plan.table_of(id)) {
     @holdings[id] = :working(Slice.start(plan, id, @library))
+    @ledger = proof_only(@ledger.with_holding(id, @holdings[id]))
   }
 }
 
@@ -170,4 +219,6 @@ fn Solver.advance(edit self, plan: Plan, id: SliceId) {
       @holdings[id] = :nothing
     }
   }
+
+  @ledger = proof_only(@ledger.with_holding(id, @holdings[id]))
 }
