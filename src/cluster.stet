@@ -6,7 +6,7 @@ import ./ledger { Ledger }
 import ./network { Links, Network, Percent, strikes }
 import ./node { Envelope, Job, Node, Tick, all_fit, mail_still_fits }
 import ./plan { Plan }
-import ./solver { Solver }
+import ./solver { Solver, others_still_fit }
 
 // The same conditions always give the same run.
 pub data Conditions {
@@ -31,6 +31,23 @@ spec fn Machine.fits(self, ledger: Ledger, id: NodeId) -> Bool {
     }
 }
 
+proof fn machine_still_fits(
+  machine: Machine,
+  id: NodeId,
+  earlier: Ledger,
+  later: Ledger,
+  actor: NodeId,
+) {
+  require earlier.is_sound(), later.is_sound(), later.comes_from(earlier, actor)
+  require machine.fits(earlier, id), id != actor
+
+  about machine.fits(earlier, id), later.comes_from(earlier, actor)
+  claim machine.fits(later, id)
+
+  others_still_fit(machine.disk, earlier, later, actor)
+  if machine.power is :on(node) { others_still_fit(node.solver, earlier, later, actor) }
+}
+
 pub type Cluster {
   pub readonly job: Job,
   conditions: Conditions,
@@ -41,11 +58,17 @@ pub type Cluster {
   pub readonly crash_count: Int = 0,
   pub readonly ledger: ProofOnly<Ledger>,
 }
-  claim identical(@ledger.plan, @job.plan)
+  claim identical(@ledger.history.plan, @job.plan)
     and @ledger.nodes == @job.nodes
     and @job.nodes == @machines.size
   claim @ledger.is_sound() and @network.fits(@ledger)
   claim every id, machine in @machines { machine.fits(@ledger, id) }
+  claim every method { @is_later_than(old self) }
+
+// Whatever had been counted or finished by then still is.
+pub spec fn Cluster.is_later_than(self, earlier: Cluster) -> Bool {
+  @ledger.history.follows(earlier.ledger.history)
+}
 
 pub fn Cluster.new(take plan: Plan, conditions: Conditions) -> Cluster {
   Conditions { nodes, seed, links, .. } = conditions
@@ -69,6 +92,7 @@ pub fn Cluster.tick(edit self) {
   var arrivals = by_recipient(@network.take_arrivals(@now), @ledger)
   for id in 0..@machines.size {
     invariant every _, inbox in arrivals { all_fit(inbox, @ledger) }
+    invariant @is_later_than(old self)
 
     spec before = @ledger
     match @machines[id].power {
@@ -149,6 +173,8 @@ fn receive_all(edit node: Node, inbox: [Envelope]) {
 // The club wants some of its computer back, and picks a slice and another club to take it.
 fn hand_over_any(edit node: Node, nodes: NodeCount, edit rng: random.Rng) {
   proved require nodes == node.solver.ledger.nodes
+  claim node.solver.me == old node.solver.me
+    and node.solver.ledger.comes_from(old node.solver.ledger, node.solver.me)
 
   if nodes == 1 { return }
   slice = rng.choice(node.solver.slices_in_work()) else return

@@ -4,6 +4,7 @@
 // Every disk and every message is proved to fit one ledger. A computer changes only the entries of
 // its own slices, and only in ways that leave the other disks and the messages fitting.
 import ./bulletin { Bulletin, NodeCount, NodeId, Notice }
+import ./history { History, Trail }
 import ./library { Page }
 import ./plan { Plan, SliceId }
 import ./solver { Holding, Parcel }
@@ -36,6 +37,15 @@ pub spec fn Entry.is_sound(self, id: SliceId, nodes: NodeCount) -> Bool {
   }
 }
 
+pub spec fn Entry.agrees_with(self, trail: Trail) -> Bool {
+  trail.is_finished == @is_finished() and match @holding {
+    :nothing => trail.latest is not none
+    :unstarted => trail.latest is none
+    :working(slice) => trail.latest is some(latest) and identical(latest, slice)
+    :leaving(parcel) => trail.latest is some(latest) and identical(latest, parcel.slice)
+  }
+}
+
 // A notice may be out of date, but it's never ahead of the facts.
 pub spec fn Entry.bears_out(self, notice: Notice) -> Bool { notice.handovers < @owners.size }
 
@@ -49,7 +59,6 @@ pub spec fn Entry.allows(
   page: Page?,
 ) -> Bool {
   @bears_out(notice)
-    and (page is none or @is_finished())
     and (every handovers, owner in @owners { owner != node or handovers <= notice.handovers })
     and if @is_kept_by(node) {
       identical(holding, @holding) and (page is not none or not @is_finished())
@@ -71,28 +80,47 @@ pub spec fn Entry.comes_from(self, earlier: Entry, actor: NodeId) -> Bool {
   }
 }
 
-pub spec data Ledger { plan: Plan, nodes: NodeCount, entries: List<Entry> }
+pub spec data Ledger { nodes: NodeCount, entries: List<Entry>, history: History }
 
 pub spec fn Ledger.first(plan: Plan, nodes: NodeCount) -> Ledger {
   ids = range_list(0, plan.tables.size * plan.slices_per_table)
   Ledger {
-    plan,
+    history: History.first(plan),
     nodes,
     entries: ids.map(id => Entry { owners: [id % nodes], holding: :unstarted }),
   }
 }
 
 pub spec fn Ledger.is_sound(self) -> Bool {
-  @entries.size == @plan.tables.size * @plan.slices_per_table and every id: SliceId {
-    if id < @entries.size { @entries[id].is_sound(id, @nodes) }
+  @history.is_sound() and @entries.size == @history.trails.size and every id: SliceId {
+    if id < @entries.size {
+      @entries[id].is_sound(id, @nodes) and @entries[id].agrees_with(@history.trails[id])
+    }
   }
 }
 
 pub spec fn Ledger.comes_from(self, earlier: Ledger, actor: NodeId) -> Bool {
-  identical(@plan, earlier.plan)
+  opaque
+
+  @history.follows(earlier.history)
     and @nodes == earlier.nodes
     and @entries.size == earlier.entries.size
     and every id in 0..@entries.size { @entries[id].comes_from(earlier.entries[id], actor) }
+}
+
+pub proof fn turns_add_up(first: Ledger, second: Ledger, third: Ledger, actor: NodeId) {
+  require second.comes_from(first, actor), third.comes_from(second, actor)
+
+  about second.comes_from(first, actor), third.comes_from(second, actor)
+  claim third.comes_from(first, actor)
+}
+
+pub proof fn turns_keep_the_job(earlier: Ledger, later: Ledger, actor: NodeId) {
+  require later.comes_from(earlier, actor)
+
+  about later.comes_from(earlier, actor)
+  claim later.nodes == earlier.nodes and identical(later.history.plan, earlier.history.plan)
+  claim later.history.follows(earlier.history)
 }
 
 pub spec fn Ledger.bears_out(self, bulletin: Bulletin) -> Bool {
@@ -106,14 +134,16 @@ pub spec fn Ledger.has_packed(self, parcel: Parcel) -> Bool {
     and (identical(entry.holding, :leaving(parcel)) or entry.has_delivered(parcel))
 }
 
-pub spec fn Ledger.has_finished(self, id: SliceId) -> Bool {
-  @entries.get(id) is some(entry) and entry.is_finished()
-}
-
 // Records what a slice's keeper now has of it.
 pub spec fn Ledger.with_holding(self, id: SliceId, holding: Holding) -> Ledger {
   entry = @entries.get(id) else return self
-  Ledger { ..self, entries: @entries.with_item_at(id, Entry { ..entry, holding }) }
+  history = match holding {
+    :working(slice) => @history.with_slice(slice)
+    :nothing => @history.with_draws(id)
+    :unstarted | :leaving(_) => @history
+  }
+
+  Ledger { ..self, entries: @entries.with_item_at(id, Entry { ..entry, holding }), history }
 }
 
 pub spec fn Ledger.with_arrival(self, parcel: Parcel) -> Ledger {

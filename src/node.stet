@@ -28,7 +28,7 @@ pub spec fn Envelope.fits(self, ledger: Ledger) -> Bool {
     :findings(_) | :counted(_) | :page_wanted(_) => true
     :gossip(bulletin) => ledger.bears_out(bulletin)
     :parcel(parcel) => ledger.has_packed(parcel)
-    :page(slice, _) => ledger.has_finished(slice)
+    :page(slice, page) => ledger.history.has_page(slice, page)
   }
 }
 
@@ -101,7 +101,11 @@ fn Node.reply(edit self, to: NodeId, take message: Message) {
   @replies.push(Envelope { from: @solver.me, to, message })
 }
 
-pub fn Node.work(edit self, job: Job) { @solver.work(job.plan) }
+pub fn Node.work(edit self, job: Job) {
+  proved require identical(job.plan, @solver.ledger.history.plan)
+
+  @solver.work(job.plan)
+}
 
 pub fn Node.hand_over(edit self, slice: SliceId, to: NodeId) {
   proved require to < @solver.ledger.nodes

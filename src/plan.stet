@@ -52,6 +52,15 @@ pub fn Plan.slice_count(self) -> Size { @tables.size * @slices_per_table }
 
 pub fn Plan.table_of(self, slice: SliceId) -> Table { @tables[slice / @slices_per_table] }
 
+// The first slice's table has captures that lead to the second's.
+pub spec fn Plan.waits_for(self, slice: Int, other: Int) -> Bool {
+  opaque
+
+  @tables.get(slice / @slices_per_table) is some(table)
+    and @tables.get(other / @slices_per_table) is some(smaller)
+    and table.reaches(smaller)
+}
+
 pub fn Plan.first_slice(self, table: Table) -> SliceId {
   (@tables.find(table) else panic("the table isn't in the plan")) * @slices_per_table
 }

@@ -37,7 +37,15 @@ pub spec fn Solver.fits(self, ledger: Ledger) -> Bool {
     and @library.pages.size == @holdings.size
     and every id in 0..@holdings.size {
       ledger.entries[id].allows(id, @me, @holdings[id], @bulletin.notices[id], @library.pages[id])
+        and if @library.pages[id] is some(page) { ledger.history.has_page(id, page) }
     }
+}
+
+// One computer's turn leaves what every other computer has as true as it was.
+pub proof fn others_still_fit(other: Solver, earlier: Ledger, later: Ledger, actor: NodeId) {
+  require earlier.is_sound(), later.is_sound(), later.comes_from(earlier, actor)
+  require other.fits(earlier), other.me != actor
+  claim other.fits(later)
 }
 
 // Each slice that was being worked on has only gone forward. None has been let go until it had
@@ -160,7 +168,7 @@ pub fn Solver.slices_in_work(self) -> List<SliceId> {
 }
 
 pub fn Solver.shelve(edit self, slice: SliceId, page: Page) {
-  proved require @ledger.has_finished(slice)
+  proved require @ledger.history.has_page(slice, page)
 
   @library.add(slice, page)
 }
@@ -177,6 +185,8 @@ pub fn Solver.queued(self) -> List<Batch> {
 
 // Takes each slice one step further, if it can be.
 pub fn Solver.work(edit self, plan: Plan) {
+  proved require identical(plan, @ledger.history.plan)
+
   for id in 0..@holdings.size {
     invariant @keeps_slices_of(old self) and @ledger.comes_from(old @ledger, @me)
 
@@ -196,6 +206,7 @@ pub fn Solver.work(edit self, plan: Plan) {
 }
 
 fn Solver.start_if_ready(edit self, plan: Plan, id: SliceId) {
+  proved require identical(plan, @ledger.history.plan)
   proved require @holdings.get(id) is some(:unstarted)
 
   if @library.is_ready_for(plan, plan.table_of(id)) {
@@ -205,6 +216,8 @@ fn Solver.start_if_ready(edit self, plan: Plan, id: SliceId) {
 }
 
 fn Solver.advance(edit self, plan: Plan, id: SliceId) {
+  proved require identical(plan, @ledger.history.plan)
+
   :working(slice) = edit @holdings[id] else return
   report = slice.report() else return
   notice = Notice { ..@bulletin.notices[id], report }
