@@ -1,20 +1,37 @@
 // The part of the ledger that says how far each slice has come, whoever had it at the time. Like
 // the rest of the ledger, it exists only for the proofs.
+part steps
+
 import ./library { Page }
 import ./plan { Plan, SliceId }
-import ./slice { Slice }
+import ./rounds { Report }
+import ./slice { Batch, BatchId, Slice, has_counted }
 
 pub spec data Trail {
   // The slice as it stands, or as it stood when its draws were declared.
   latest: Slice? = none,
+
+  // The slice as it began each round, with all that it had to announce still queued.
+  rounds: List<Slice> = [],
   is_finished: Bool = false,
 }
 
 // Nothing has been taken back.
 pub spec fn Trail.follows(self, earlier: Trail) -> Bool {
   if earlier.is_finished { return identical(self, earlier) }
-  before = earlier.latest else return true
-  @latest is some(after) and after.follows(before)
+  earlier.rounds.is_prefix_of(@rounds)
+    and if earlier.latest is some(before) { @latest is some(after) and after.follows(before) }
+}
+
+pub spec fn Trail.is_sound(self, id: Int) -> Bool {
+  slice = @latest else return @rounds.is_empty()
+  slice.id == id
+    and @rounds.size == slice.round + 1
+    and (every round, begun in @rounds {
+      begun.id == id and begun.round == round and begun.has_just_announced()
+    })
+    and slice.is_idle == @rounds[slice.round].is_idle
+    and every batch in slice.outbox { @rounds[slice.round].outbox.has(batch) }
 }
 
 pub spec fn Trail.is_written_on(self, page: Page) -> Bool {
@@ -52,22 +69,88 @@ pub proof fn steps_add_up(first: History, second: History, third: History) {
 
 // Every slice of every table that this slice's captures reach is finished.
 pub spec fn History.may_start(self, id: Int) -> Bool {
+  opaque
+
   every other, trail in @trails { trail.is_finished or not @plan.waits_for(id, other) }
 }
 
-pub spec fn History.is_sound(self) -> Bool {
-  @trails.size == @plan.tables.size * @plan.slices_per_table and every id, trail in @trails {
-    if trail.latest is not none { @may_start(id) }
-  }
+// The slice that the batch is for has counted every finding in it.
+pub spec fn History.has_counted(self, batch: Batch) -> Bool {
+  opaque
+
+  @trails.get(batch.id.to) is some(trail)
+    and trail.latest is some(slice)
+    and has_counted(slice.cells.value, batch.findings.value)
+}
+
+pub spec fn History.round_of(self, id: Int, round: Int) -> Slice? {
+  trail = @trails.get(id) else return none
+  trail.rounds.get(round)
+}
+
+pub spec fn History.has_sent(self, batch: Batch) -> Bool {
+  opaque
+
+  @round_of(batch.id.from, batch.id.round) is some(begun) and begun.outbox.has(batch)
+}
+
+// An acknowledgment is true if the batch that it names has been counted.
+pub spec fn History.may_acknowledge(self, id: BatchId) -> Bool {
+  opaque
+
+  @round_of(id.from, id.round) is some(begun)
+    and every batch in begun.outbox { batch.id != id or @has_counted(batch) }
+}
+
+// All that the slice announced in this round has been counted.
+pub spec fn History.has_settled(self, id: Int, round: Int) -> Bool {
+  opaque
+
+  @round_of(id, round) is some(begun) and every batch in begun.outbox { @has_counted(batch) }
+}
+
+pub spec fn History.bears_out(self, id: Int, latest: Report?) -> Bool {
+  opaque
+
+  report = latest else return true
+  @has_settled(id, report.round)
+    and @round_of(id, report.round) is some(begun)
+    and begun.is_idle == report.is_idle
 }
 
 pub spec fn History.has_page(self, id: SliceId, page: Page) -> Bool {
   @trails.get(id) is some(trail) and trail.is_written_on(page)
 }
 
+// The slice had good reason for each step that it has taken.
+pub spec fn History.justifies(self, id: Int, trail: Trail) -> Bool {
+  slice = trail.latest else return true
+  begun = trail.rounds.last() else return false
+  @may_start(id) and every batch in begun.outbox { slice.outbox.has(batch) or @has_counted(batch) }
+}
+
+pub spec fn History.is_sound(self) -> Bool {
+  opaque
+
+  @trails.size == @plan.tables.size * @plan.slices_per_table
+    and every id, trail in @trails { trail.is_sound(id) and @justifies(id, trail) }
+}
+
+pub spec fn History.has_latest(self, slice: Slice) -> Bool {
+  @trails.get(slice.id) is some(trail)
+    and not trail.is_finished
+    and trail.latest is some(latest)
+    and identical(latest, slice)
+}
+
+// Records a slice's new state, and its round if that's new.
 pub spec fn History.with_slice(self, slice: Slice) -> History {
   trail = @trails.get(slice.id) else return self
-  History { ..self, trails: @trails.with_item_at(slice.id, Trail { ..trail, latest: slice }) }
+  rounds = if slice.round < trail.rounds.size { trail.rounds } else { trail.rounds + [slice] }
+  History {
+    ..self,
+    trails: @trails.with_item_at(slice.id, Trail { ..trail, latest: slice, rounds }),
+  }
 }
 
 pub spec fn History.with_draws(self, id: SliceId) -> History {

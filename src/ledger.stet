@@ -94,7 +94,11 @@ pub spec fn Ledger.first(plan: Plan, nodes: NodeCount) -> Ledger {
 pub spec fn Ledger.is_sound(self) -> Bool {
   @history.is_sound() and @entries.size == @history.trails.size and every id: SliceId {
     if id < @entries.size {
-      @entries[id].is_sound(id, @nodes) and @entries[id].agrees_with(@history.trails[id])
+      @entries[id].is_sound(id, @nodes)
+        and @entries[id].agrees_with(@history.trails[id])
+        and if @entries[id].holding is :leaving(parcel) {
+          @history.bears_out(id, parcel.notice.report)
+        }
     }
   }
 }
@@ -124,8 +128,10 @@ pub proof fn turns_keep_the_job(earlier: Ledger, later: Ledger, actor: NodeId) {
 }
 
 pub spec fn Ledger.bears_out(self, bulletin: Bulletin) -> Bool {
-  bulletin.notices.size == @entries.size
-    and every id in 0..@entries.size { @entries[id].bears_out(bulletin.notices[id]) }
+  bulletin.notices.size == @entries.size and every id in 0..@entries.size {
+    @entries[id].bears_out(bulletin.notices[id])
+      and @history.bears_out(id, bulletin.notices[id].report)
+  }
 }
 
 // A parcel is either the one that its keeper is sending now, or a copy of one that was adopted.

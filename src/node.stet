@@ -25,7 +25,9 @@ pub data Envelope { from: NodeId, to: NodeId, message: Message }
 // What the message says is true. It stays true, so it can do no harm however late it arrives.
 pub spec fn Envelope.fits(self, ledger: Ledger) -> Bool {
   match @message {
-    :findings(_) | :counted(_) | :page_wanted(_) => true
+    :findings(batch) => ledger.history.has_sent(batch)
+    :counted(batch) => ledger.history.may_acknowledge(batch)
+    :page_wanted(_) => true
     :gossip(bulletin) => ledger.bears_out(bulletin)
     :parcel(parcel) => ledger.has_packed(parcel)
     :page(slice, page) => ledger.history.has_page(slice, page)

@@ -77,14 +77,20 @@ spec fn counts_only(cells: [Cell], earlier: [Cell], findings: [Finding]) -> Bool
 }
 
 pub fn Slice.count(edit self, findings: [Finding]) {
-  claim @follows(old self) and has_counted(@cells.value, findings)
-  claim counts_only(@cells.value, old @cells.value, findings)
-  claim @round == old @round and @is_idle == old @is_idle and identical(@outbox, old @outbox)
-
-  // A repeated batch changes nothing.
-  claim if has_counted(old @cells.value, findings) { @cells.value == old @cells.value }
+  claim @has_only_counted(findings, old self)
 
   @cells.edit_value(cells => count_each(edit cells, findings))
+}
+
+// These findings have been counted, and nothing else has changed. So a repeat changes nothing.
+pub spec fn Slice.has_only_counted(self, findings: [Finding], earlier: Slice) -> Bool {
+  @follows(earlier)
+    and has_counted(@cells.value, findings)
+    and counts_only(@cells.value, earlier.cells.value, findings)
+    and (@cells.value == earlier.cells.value or not has_counted(earlier.cells.value, findings))
+    and @round == earlier.round
+    and @is_idle == earlier.is_idle
+    and identical(@outbox, earlier.outbox)
 }
 
 fn count_each(edit cells: List<Cell>, findings: [Finding]) {

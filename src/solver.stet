@@ -1,6 +1,7 @@
 // The work of one computer: the slices that it holds, and when each may start, go on and finish.
 // All of this is saved, and saved as a whole.
 import ./bulletin { Bulletin, NodeCount, NodeId, Notice }
+import ./history
 import ./ledger { Ledger }
 import ./library { Library, Page }
 import ./plan { Plan, SliceId }
@@ -37,6 +38,7 @@ pub spec fn Solver.fits(self, ledger: Ledger) -> Bool {
     and @library.pages.size == @holdings.size
     and every id in 0..@holdings.size {
       ledger.entries[id].allows(id, @me, @holdings[id], @bulletin.notices[id], @library.pages[id])
+        and ledger.history.bears_out(id, @bulletin.notices[id].report)
         and if @library.pages[id] is some(page) { ledger.history.has_page(id, page) }
     }
 }
@@ -90,11 +92,16 @@ pub fn Solver.catch_up(edit self, ledger: ProofOnly<Ledger>) {
 
 // Returns false if the slice isn't being worked on here. Its findings then mustn't be acknowledged.
 pub fn Solver.count(edit self, batch: Batch) -> Bool {
+  proved require @ledger.history.has_sent(batch)
   claim result == (old @holdings[batch.id.to] is :working(_))
-  claim if result { @has_counted(batch) }
+  claim if result {
+    @has_counted(batch) and @ledger.history.may_acknowledge(batch.id)
+  }
 
   if edit @holdings[batch.id.to] is :working(slice) {
+    spec before = slice
     slice.count(batch.findings.value)
+    proof history.counting(@ledger.history, before, slice, batch)
     @ledger = proof_only(@ledger.with_holding(batch.id.to, @holdings[batch.id.to]))
     return true
   }
@@ -108,8 +115,12 @@ pub spec fn Solver.has_counted(self, batch: Batch) -> Bool {
 }
 
 pub fn Solver.acknowledge(edit self, batch: BatchId) {
+  proved require @ledger.history.may_acknowledge(batch)
+
   if edit @holdings[batch.from] is :working(slice) {
+    spec before = slice
     slice.acknowledge(batch)
+    proof history.acknowledging(@ledger.history, before, slice, batch)
     @ledger = proof_only(@ledger.with_holding(batch.from, @holdings[batch.from]))
   }
 }
@@ -175,9 +186,14 @@ pub fn Solver.shelve(edit self, slice: SliceId, page: Page) {
 
 // The batches that wait for an acknowledgment.
 pub fn Solver.queued(self) -> List<Batch> {
+  claim every batch in result { @ledger.history.has_sent(batch) }
+
   var batches = List<Batch>()
   for holding in @holdings {
-    if holding is :working(slice) { batches.extend(slice.outbox) }
+    if holding is :working(slice) {
+      proof history.queue_was_sent(@ledger.history, slice)
+      batches.extend(slice.outbox)
+    }
   }
 
   batches
@@ -210,7 +226,9 @@ fn Solver.start_if_ready(edit self, plan: Plan, id: SliceId) {
   proved require @holdings.get(id) is some(:unstarted)
 
   if @library.is_ready_for(plan, plan.table_of(id)) {
-    @holdings[id] = :working(Slice.start(plan, id, @library))
+    slice = Slice.start(plan, id, @library)
+    proof history.starting(@ledger.history, slice)
+    @holdings[id] = :working(slice)
     @ledger = proof_only(@ledger.with_holding(id, @holdings[id]))
   }
 }
@@ -220,13 +238,19 @@ fn Solver.advance(edit self, plan: Plan, id: SliceId) {
 
   :working(slice) = edit @holdings[id] else return
   report = slice.report() else return
+  spec before = slice
+  proof history.reporting(@ledger.history, slice)
   notice = Notice { ..@bulletin.notices[id], report }
   @bulletin.post(id, notice)
   reports = @bulletin.reports(plan, plan.table_of(id))
   match next_step(reports, slice.round) {
-    :wait => {}
-    :next_round => slice.begin_next_round(plan)
+    :wait => return
+    :next_round => {
+      slice.begin_next_round(plan)
+      proof history.going_on(@ledger.history, before, slice)
+    }
     :declare_draws => {
+      proof history.finishing(@ledger.history, slice)
       @library.add(id, slice.declare_draws(plan, reports))
       @bulletin.post(id, Notice { ..notice, is_finished: true })
       @holdings[id] = :nothing
