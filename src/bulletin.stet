@@ -1,6 +1,6 @@
 // What a computer has heard about every slice. Only a slice's owner writes its notice, and the
 // others pass it on, so a notice may be out of date but was never false.
-import ./plan { Plan, SliceId, Table }
+import ./plan { Plan, SliceId }
 import ./rounds { Report }
 
 pub type NodeId = Size
@@ -47,9 +47,21 @@ pub fn Bulletin.merge(edit self, other: Bulletin) {
   for slice, notice in other.notices { @post(slice, notice) }
 }
 
-// The latest report from each of a table's slices.
-pub fn Bulletin.reports(self, plan: Plan, table: Table) -> List<Report?> {
-  first = plan.first_slice(table)
+// The latest report from each slice of this one's table.
+pub fn Bulletin.reports(self, plan: Plan, slice: SliceId) -> List<Report?> {
+  claim result.size == plan.slices_per_table
+  claim every other, notice in @notices {
+    if plan.table_number(other) == plan.table_number(slice) { result.has(notice.report) }
+  }
+
+  claim every report in result {
+    any other, notice in @notices {
+      plan.table_number(other) == plan.table_number(slice) and notice.report == report
+    }
+  }
+
+  first = plan.first_slice(plan.table_of(slice))
+  prove first == slice / plan.slices_per_table * plan.slices_per_table
   @notices[first..first + plan.slices_per_table].map(notice => notice.report)
 }
 

@@ -3,8 +3,9 @@
 part steps
 
 import ./library { Page }
+import ./outcome { Plies }
 import ./plan { Plan, SliceId }
-import ./rounds { Report }
+import ./rounds { Report, is_quiet }
 import ./slice { Batch, BatchId, Slice, has_counted }
 
 pub spec data Trail {
@@ -23,12 +24,12 @@ pub spec fn Trail.follows(self, earlier: Trail) -> Bool {
     and if earlier.latest is some(before) { @latest is some(after) and after.follows(before) }
 }
 
-pub spec fn Trail.is_sound(self, id: Int) -> Bool {
+pub spec fn Trail.is_sound(self, plan: Plan, id: Int) -> Bool {
   slice = @latest else return @rounds.is_empty()
   slice.id == id
     and @rounds.size == slice.round + 1
     and (every round, begun in @rounds {
-      begun.id == id and begun.round == round and begun.has_just_announced()
+      begun.id == id and begun.round == round and begun.has_just_announced(plan)
     })
     and slice.is_idle == @rounds[slice.round].is_idle
     and every batch in slice.outbox { @rounds[slice.round].outbox.has(batch) }
@@ -122,18 +123,61 @@ pub spec fn History.has_page(self, id: SliceId, page: Page) -> Bool {
   @trails.get(id) is some(trail) and trail.is_written_on(page)
 }
 
+// In this round, all that the table's slices announced has been counted.
+pub spec fn History.is_over(self, table: Int, round: Int) -> Bool {
+  opaque
+
+  every id in 0..@trails.size {
+    if @plan.table_number(id) == table { @has_settled(id, round) }
+  }
+}
+
+// Some slice of the table began this round with something to tell.
+pub spec fn History.was_busy(self, table: Int, round: Int) -> Bool {
+  opaque
+
+  any id in 0..@trails.size {
+    @plan.table_number(id) == table and @round_of(id, round) is some(begun) and not begun.is_idle
+  }
+}
+
+// Every slice of the table began this round with nothing to tell.
+pub spec fn History.was_quiet(self, table: Int, round: Int) -> Bool {
+  opaque
+
+  every id in 0..@trails.size {
+    if @plan.table_number(id) == table { @round_of(id, round) is some(begun) and begun.is_idle }
+  }
+}
+
+// The slice has nothing left to do, and all that it ever announced has been counted.
+pub spec fn History.has_ended(self, id: Int) -> Bool {
+  @trails.get(id) is some(trail)
+    and trail.latest is some(slice)
+    and slice.outbox.is_empty()
+    and slice.has_nothing_to_tell()
+    and every begun in trail.rounds {
+      every batch in begun.outbox { @has_counted(batch) }
+    }
+}
+
 // The slice had good reason for each step that it has taken.
 pub spec fn History.justifies(self, id: Int, trail: Trail) -> Bool {
   slice = trail.latest else return true
   begun = trail.rounds.last() else return false
-  @may_start(id) and every batch in begun.outbox { slice.outbox.has(batch) or @has_counted(batch) }
+  table = @plan.table_number(id)
+  @may_start(id)
+    and (every batch in begun.outbox { slice.outbox.has(batch) or @has_counted(batch) })
+    and (every round in 0..Int(slice.round) { @is_over(table, round) and @was_busy(table, round) })
+    and (slice.cells.value == begun.cells.value or @was_busy(table, slice.round))
+    and (not trail.is_finished or @was_quiet(table, slice.round))
 }
 
 pub spec fn History.is_sound(self) -> Bool {
   opaque
 
   @trails.size == @plan.tables.size * @plan.slices_per_table
-    and every id, trail in @trails { trail.is_sound(id) and @justifies(id, trail) }
+    and every id, trail in @trails { trail.is_sound(@plan, id) and @justifies(id, trail) }
 }
 
 pub spec fn History.has_latest(self, slice: Slice) -> Bool {

@@ -37,6 +37,9 @@ pub type Plan {
   pub readonly tables: List<Table>,
   pub readonly slices_per_table: SliceCount,
 }
+  claim every at, table in @tables {
+    every before in 0..at { @tables[before] != table }
+  }
 
 // Plans every table with up to this many pieces, smallest first.
 pub fn Plan.new(size: BoardSize, pieces: PieceCount, slices_per_table: SliceCount) -> Plan {
@@ -51,6 +54,13 @@ pub fn Plan.new(size: BoardSize, pieces: PieceCount, slices_per_table: SliceCoun
 pub fn Plan.slice_count(self) -> Size { @tables.size * @slices_per_table }
 
 pub fn Plan.table_of(self, slice: SliceId) -> Table { @tables[slice / @slices_per_table] }
+
+// The place of a slice's table in the plan.
+pub spec fn Plan.table_number(self, slice: Int) -> Int {
+  opaque
+
+  slice / @slices_per_table
+}
 
 // The first slice's table has captures that lead to the second's.
 pub spec fn Plan.waits_for(self, slice: Int, other: Int) -> Bool {

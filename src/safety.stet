@@ -2,7 +2,10 @@
 // so it holds after every tick of every run, whatever the faults.
 import ./bulletin { NodeId }
 import ./cluster { Cluster }
+import ./history
+import ./node { Envelope }
 import ./plan { SliceId }
+import ./slice { Batch }
 import ./solver { Holding, Solver }
 
 // Each tick is claimed to be later than the one before, so it's later than all of them.
@@ -28,6 +31,71 @@ pub proof fn no_move_is_counted_twice(
       :unstarted => false
       :nothing | :leaving(_) => true
     }
+  }
+}
+
+// Some computer has a finished slice of this one's table, so draws have been declared in it.
+spec fn has_draws_beside(cluster: Cluster, id: SliceId) -> Bool {
+  any machine in cluster.machines {
+    any other, page in machine.disk.library.pages {
+      page is not none and cluster.job.plan.table_number(other) == cluster.job.plan.table_number(id)
+    }
+  }
+}
+
+// Rule 4. Once draws are declared in a table, each of its slices has started, has nothing queued,
+// and holds no result that it has yet to announce. That goes for one that's changing hands too.
+pub proof fn no_finding_is_queued_at_a_draw(cluster: Cluster, id: SliceId, node: NodeId) {
+  require id < cluster.job.plan.slice_count(), node < cluster.machines.size
+  require has_draws_beside(cluster, id)
+  claim match cluster.machines[node].disk.holdings[id] {
+    :nothing => true
+    :unstarted => false
+    :working(slice) => slice.outbox.is_empty() and slice.has_nothing_to_tell()
+    :leaving(parcel) => cluster.machines.get(parcel.notice.owner) is some(taker)
+        and taker.disk.has_arrived(parcel)
+      or (parcel.slice.outbox.is_empty() and parcel.slice.has_nothing_to_tell())
+  }
+
+  table_has_ended(cluster, id)
+}
+
+// Rule 4. Once draws are declared in a table, any batch for it that's still on the network is a
+// repeat, whose findings were all counted and saved before.
+pub proof fn no_finding_is_in_flight_at_a_draw(cluster: Cluster, envelope: Envelope, batch: Batch) {
+  require cluster.network.carries(envelope),
+    envelope.message is :findings(carried) and identical(carried, batch)
+  require has_draws_beside(cluster, batch.id.to)
+  claim cluster.ledger.history.has_counted(batch)
+  claim every machine in cluster.machines {
+    if machine.disk.holdings[batch.id.to] is :working(_) { machine.disk.has_counted(batch) }
+  }
+
+  prove cluster.ledger.history.has_sent(batch)
+
+  history.trail_is_sound(cluster.ledger.history, batch.id.from)
+  prove cluster.job.plan.table_number(batch.id.from) == cluster.job.plan.table_number(batch.id.to)
+  table_has_ended(cluster, batch.id.from)
+}
+
+proof fn table_has_ended(cluster: Cluster, id: SliceId) {
+  require id < cluster.ledger.entries.size, has_draws_beside(cluster, id)
+  claim cluster.ledger.history.has_ended(id)
+
+  prove any other, trail in cluster.ledger.history.trails {
+    trail.is_finished
+      and trail.latest is not none
+      and cluster.job.plan.table_number(other) == cluster.job.plan.table_number(id)
+  }
+
+  prove every other, trail in cluster.ledger.history.trails {
+    if trail.is_finished
+        and trail.latest is not none
+        and cluster.job.plan.table_number(other) == cluster.job.plan.table_number(id) {
+      cluster.ledger.history.has_ended(id)
+    }
+  } by {
+    history.draws_end_the_table(cluster.ledger.history, other, id)
   }
 }
 

@@ -33,7 +33,7 @@ pub type Slice {
 
 pub fn Slice.start(plan: Plan, id: SliceId, library: Library) -> Slice {
   proved require library.is_ready_for(plan, plan.table_of(id))
-  claim result.id == id and result.round == 0 and result.has_just_announced()
+  claim result.id == id and result.round == 0 and result.has_just_announced(plan)
 
   cells = List.filled_by(plan.slice_size(id), offset => {
     first_cell(plan, library, plan.position_at(Address { slice: id, offset }))
@@ -133,7 +133,7 @@ pub fn Slice.report(self) -> Report? {
 pub fn Slice.begin_next_round(edit self, plan: Plan) {
   proved require @outbox.is_empty()
   claim @id == old @id and @round == old @round + 1 and identical(@cells, old @cells)
-  claim @has_just_announced()
+  claim @has_just_announced(plan)
 
   @round += 1
   @announce(plan)
@@ -160,13 +160,16 @@ pub spec fn Slice.has_nothing_to_tell(self) -> Bool {
 }
 
 // This is how a slice begins each round.
-pub spec fn Slice.has_just_announced(self) -> Bool { @is_idle == @has_nothing_to_tell() }
+pub spec fn Slice.has_just_announced(self, plan: Plan) -> Bool {
+  @is_idle == @has_nothing_to_tell()
+    and every batch in @outbox { plan.table_number(batch.id.to) == plan.table_number(@id) }
+}
 
 // Queues a finding for each step into a position that's decided in as many plies as the round.
 fn Slice.announce(edit self, plan: Plan) {
   proved require @outbox.is_empty()
   claim @id == old @id and @round == old @round and identical(@cells, old @cells)
-  claim @has_just_announced()
+  claim @has_just_announced(plan)
 
   // The queue gets every finding that's due, and no other.
   claim every offset, cell in @cells.value {
@@ -206,6 +209,7 @@ fn Slice.announce(edit self, plan: Plan) {
 
   @is_idle = is_idle
   for to, findings in take by_slice {
+    if plan.table_of(to) != plan.table_of(@id) { panic("a step stays in its table") }
     id = BatchId { from: @id, to, round: @round }
     @outbox.push(Batch { id, findings: Frozen.of(findings) })
   }

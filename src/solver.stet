@@ -242,14 +242,18 @@ fn Solver.advance(edit self, plan: Plan, id: SliceId) {
   proof history.reporting(@ledger.history, slice)
   notice = Notice { ..@bulletin.notices[id], report }
   @bulletin.post(id, notice)
-  reports = @bulletin.reports(plan, plan.table_of(id))
+  reports = @bulletin.reports(plan, id)
+  prove every other, heard in @bulletin.notices { @ledger.history.bears_out(other, heard.report) }
+  prove @ledger.history.are_reports_of(plan.table_number(id), reports)
   match next_step(reports, slice.round) {
     :wait => return
     :next_round => {
+      proof history.reading_reports(@ledger.history, plan.table_number(id), reports, slice.round)
       slice.begin_next_round(plan)
       proof history.going_on(@ledger.history, before, slice)
     }
     :declare_draws => {
+      proof history.reading_reports(@ledger.history, plan.table_number(id), reports, slice.round)
       proof history.finishing(@ledger.history, slice)
       @library.add(id, slice.declare_draws(plan, reports))
       @bulletin.post(id, Notice { ..notice, is_finished: true })

@@ -45,6 +45,27 @@ pub proof fn stays_ready(earlier: History, later: History, id: Int) {
   claim later.may_start(id)
 }
 
+pub proof fn stays_over(earlier: History, later: History, table: Int, round: Int) {
+  require later.follows(earlier), earlier.is_over(table, round)
+
+  about later.follows(earlier), earlier.is_over(table, round)
+  claim later.is_over(table, round)
+}
+
+pub proof fn stays_busy(earlier: History, later: History, table: Int, round: Int) {
+  require later.follows(earlier), earlier.was_busy(table, round)
+
+  about later.follows(earlier), earlier.was_busy(table, round)
+  claim later.was_busy(table, round)
+}
+
+pub proof fn stays_quiet(earlier: History, later: History, table: Int, round: Int) {
+  require later.follows(earlier), earlier.was_quiet(table, round)
+
+  about later.follows(earlier), earlier.was_quiet(table, round)
+  claim later.was_quiet(table, round)
+}
+
 // So a step only has to be justified for the slice that takes it.
 proof fn change_one(earlier: History, later: History, id: Int) {
   require earlier.is_sound(),
@@ -57,7 +78,7 @@ proof fn change_one(earlier: History, later: History, id: Int) {
 
   require later.trails[id].follows(earlier.trails[id])
   claim later.follows(earlier)
-  claim if later.trails[id].is_sound(id) and later.justifies(id, later.trails[id]) {
+  claim if later.trails[id].is_sound(later.plan, id) and later.justifies(id, later.trails[id]) {
     later.is_sound()
   }
 
@@ -67,7 +88,7 @@ proof fn change_one(earlier: History, later: History, id: Int) {
 
 pub proof fn trail_is_sound(history: History, id: Int) {
   require history.is_sound(), 0 <= id < history.trails.size
-  claim history.trails[id].is_sound(id) and history.justifies(id, history.trails[id])
+  claim history.trails[id].is_sound(history.plan, id) and history.justifies(id, history.trails[id])
 }
 
 pub spec fn History.leads_to(self, later: History) -> Bool {
@@ -79,11 +100,30 @@ pub proof fn starting(history: History, slice: Slice) {
   require history.trails.get(slice.id) is some(trail)
     and trail.latest is none
     and not trail.is_finished
-  require slice.round == 0, slice.has_just_announced()
+  require slice.round == 0, slice.has_just_announced(history.plan)
   claim history.leads_to(history.with_slice(slice))
 
   trail_is_sound(history, slice.id)
   change_one(history, history.with_slice(slice), slice.id)
+}
+
+// A batch that has news is never from a round that its receiver has left.
+proof fn news_is_timely(history: History, slice: Slice, batch: Batch) {
+  require history.is_sound(),
+    history.has_latest(slice),
+    history.has_sent(batch),
+    batch.id.to == slice.id
+  require not has_counted(slice.cells.value, batch.findings.value)
+  claim batch.id.round >= slice.round
+  claim history.was_busy(history.plan.table_number(slice.id), slice.round)
+
+  trail_is_sound(history, slice.id)
+  trail_is_sound(history, batch.id.from)
+  prove history.plan.table_number(batch.id.from) == history.plan.table_number(slice.id)
+  prove not history.has_counted(batch)
+  prove not history.has_settled(batch.id.from, batch.id.round)
+  prove not history.is_over(history.plan.table_number(slice.id), batch.id.round)
+  prove history.was_busy(history.plan.table_number(slice.id), batch.id.round)
 }
 
 pub proof fn counting(history: History, before: Slice, after: Slice, batch: Batch) {
@@ -98,6 +138,9 @@ pub proof fn counting(history: History, before: Slice, after: Slice, batch: Batc
   trail_is_sound(history, before.id)
   change_one(history, history.with_slice(after), before.id)
   prove history.with_slice(after).has_counted(batch)
+  if not has_counted(before.cells.value, batch.findings.value) {
+    news_is_timely(history, before, batch)
+  }
 }
 
 pub proof fn acknowledging(history: History, before: Slice, after: Slice, batch: BatchId) {
@@ -123,12 +166,60 @@ pub proof fn reporting(history: History, slice: Slice) {
   trail_is_sound(history, slice.id)
 }
 
+// These are a true report from each of the table's slices, and from no other.
+pub spec fn History.are_reports_of(self, table: Int, reports: [Report?]) -> Bool {
+  (every id in 0..@trails.size {
+    if @plan.table_number(id) == table {
+      any report in reports { @bears_out(id, report) }
+    }
+  })
+    and every report in reports {
+      any id in 0..@trails.size { @plan.table_number(id) == table and @bears_out(id, report) }
+    }
+}
+
+proof fn reading_a_report(history: History, id: Int, report: Report, round: Int) {
+  require history.is_sound(), history.bears_out(id, report), 0 <= round <= report.round
+  claim history.has_settled(id, round)
+  claim if report.round > round or not report.is_idle {
+    history.was_busy(history.plan.table_number(id), round)
+  }
+
+  trail_is_sound(history, id)
+  if report.round > round { prove history.is_over(history.plan.table_number(id), round) }
+}
+
+pub proof fn reading_reports(history: History, table: Int, reports: [Report?], round: Plies) {
+  require history.is_sound(), history.are_reports_of(table, reports)
+  require every heard in reports { heard is some(last) and last.round >= round }
+  claim history.is_over(table, round)
+  claim if is_quiet(reports, round) {
+    history.was_quiet(table, round)
+  } else {
+    history.was_busy(table, round)
+  }
+
+  prove every id in 0..history.trails.size {
+    every heard in reports {
+      if heard is some(report) and history.bears_out(id, heard) {
+        history.has_settled(id, round)
+          and (report == Report { round, is_idle: true }
+            or history.was_busy(history.plan.table_number(id), round))
+      }
+    }
+  } by {
+    if heard is some(report) { reading_a_report(history, id, report, round) }
+  }
+}
+
 pub proof fn going_on(history: History, before: Slice, after: Slice) {
   require history.is_sound(), history.has_latest(before)
   require after.id == before.id,
     after.round == before.round + 1,
     identical(after.cells, before.cells)
-  require after.has_just_announced()
+  require after.has_just_announced(history.plan)
+  require history.is_over(history.plan.table_number(before.id), before.round)
+  require history.was_busy(history.plan.table_number(before.id), before.round)
   claim history.leads_to(history.with_slice(after))
 
   trail_is_sound(history, before.id)
@@ -137,8 +228,29 @@ pub proof fn going_on(history: History, before: Slice, after: Slice) {
 
 pub proof fn finishing(history: History, slice: Slice) {
   require history.is_sound(), history.has_latest(slice)
+  require history.was_quiet(history.plan.table_number(slice.id), slice.round)
   claim history.leads_to(history.with_draws(slice.id))
 
   trail_is_sound(history, slice.id)
   change_one(history, history.with_draws(slice.id), slice.id)
+}
+
+// Once a slice has declared its draws, no slice of its table has anything left to do.
+pub proof fn draws_end_the_table(history: History, finished: Int, id: Int) {
+  require history.is_sound(), 0 <= finished < history.trails.size, 0 <= id < history.trails.size
+  require history.trails[finished].is_finished, history.trails[finished].latest is not none
+  require history.plan.table_number(id) == history.plan.table_number(finished)
+  claim history.has_ended(id)
+
+  trail_is_sound(history, finished)
+  trail_is_sound(history, id)
+  table = history.plan.table_number(id)
+  last = history.trails[finished].rounds.size - 1
+  prove history.was_quiet(table, last)
+  prove not history.was_busy(table, last)
+  prove history.trails[id].rounds.size == last + 1
+  prove history.trails[id].rounds[last].is_idle
+  prove every round in 0..last { history.has_settled(id, round) } by {
+    prove history.is_over(table, round)
+  }
 }
