@@ -3,10 +3,10 @@
 part steps
 
 import ./library { Page }
-import ./outcome { Plies }
-import ./plan { Plan, SliceId }
+import ./outcome { Outcome, Plies }
+import ./plan { Address, Plan, SliceId }
 import ./rounds { Report, is_quiet }
-import ./slice { Batch, BatchId, Slice, has_counted }
+import ./slice { Batch, BatchId, Finding, Slice, findings_about, has_counted }
 
 pub spec data Trail {
   // The slice as it stands, or as it stood when its draws were declared.
@@ -32,7 +32,17 @@ pub spec fn Trail.is_sound(self, plan: Plan, id: Int) -> Bool {
       begun.id == id and begun.round == round and begun.has_just_announced(plan)
     })
     and slice.is_idle == @rounds[slice.round].is_idle
-    and every batch in slice.outbox { @rounds[slice.round].outbox.has(batch) }
+    and (every batch in slice.outbox { @rounds[slice.round].outbox.has(batch) })
+    and @missed_no_round(slice)
+}
+
+// Each result was there by the round for announcing it, if that round has begun.
+pub spec fn Trail.missed_no_round(self, slice: Slice) -> Bool {
+  every offset, cell in slice.cells.value {
+    if cell.outcome is some(:win(plies) | :loss(plies)) and @rounds.get(plies) is some(begun) {
+      offset < begun.cells.size and begun.cells.value[offset].outcome == cell.outcome
+    }
+  }
 }
 
 pub spec fn Trail.is_written_on(self, page: Page) -> Bool {
@@ -93,6 +103,13 @@ pub spec fn History.has_sent(self, batch: Batch) -> Bool {
   opaque
 
   @round_of(batch.id.from, batch.id.round) is some(begun) and begun.outbox.has(batch)
+}
+
+pub spec fn History.has_counted_one(self, to: SliceId, finding: Finding) -> Bool {
+  @trails.get(to) is some(trail)
+    and trail.latest is some(slice)
+    and finding.offset < slice.cells.size
+    and slice.cells.value[finding.offset].has_counted(finding.step)
 }
 
 // An acknowledgment is true if the batch that it names has been counted.

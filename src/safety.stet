@@ -4,8 +4,9 @@ import ./bulletin { NodeId }
 import ./cluster { Cluster }
 import ./history
 import ./node { Envelope }
-import ./plan { SliceId }
-import ./slice { Batch }
+import ./outcome { Outcome }
+import ./plan { Address, SliceId }
+import ./slice { Batch, findings_about }
 import ./solver { Holding, Solver }
 
 // Each tick is claimed to be later than the one before, so it's later than all of them.
@@ -76,6 +77,25 @@ pub proof fn no_finding_is_in_flight_at_a_draw(cluster: Cluster, envelope: Envel
   history.trail_is_sound(cluster.ledger.history, batch.id.from)
   prove cluster.job.plan.table_number(batch.id.from) == cluster.job.plan.table_number(batch.id.to)
   table_has_ended(cluster, batch.id.from)
+}
+
+// The harm that rule 4 guards against. For each win or loss on a finished page, every position one
+// step before it has been told, unless that was already decided.
+pub proof fn no_draw_misses_a_finding(
+  cluster: Cluster,
+  node: NodeId,
+  decided: Address,
+  reply: Outcome,
+) {
+  require node < cluster.machines.size, reply is not :draw
+  require cluster.machines[node].disk.library.pages.get(decided.slice) is some(some(page))
+    and page.value.get(decided.offset) == reply
+  claim if findings_about(cluster.job.plan, decided, reply) returns news {
+    every (to, finding) in news { cluster.ledger.history.has_counted_one(to, finding) }
+  }
+
+  table_has_ended(cluster, decided.slice)
+  history.every_result_was_told(cluster.ledger.history, decided, reply)
 }
 
 proof fn table_has_ended(cluster: Cluster, id: SliceId) {

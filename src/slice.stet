@@ -76,6 +76,15 @@ spec fn counts_only(cells: [Cell], earlier: [Cell], findings: [Finding]) -> Bool
   }
 }
 
+// Each new result is longer than that of a finding, so it's announced in a later round.
+spec fn decides_only(cells: [Cell], earlier: [Cell], findings: [Finding]) -> Bool {
+  cells.size == earlier.size and every at in 0..cells.size {
+    cells[at].outcome == earlier[at].outcome or any finding in findings {
+      finding.reply.plies() is some(plies) and cells[at].is_due_from(plies + 1)
+    }
+  }
+}
+
 pub fn Slice.count(edit self, findings: [Finding]) {
   claim @has_only_counted(findings, old self)
 
@@ -87,6 +96,7 @@ pub spec fn Slice.has_only_counted(self, findings: [Finding], earlier: Slice) ->
   @follows(earlier)
     and has_counted(@cells.value, findings)
     and counts_only(@cells.value, earlier.cells.value, findings)
+    and decides_only(@cells.value, earlier.cells.value, findings)
     and (@cells.value == earlier.cells.value or not has_counted(earlier.cells.value, findings))
     and @round == earlier.round
     and @is_idle == earlier.is_idle
@@ -95,12 +105,12 @@ pub spec fn Slice.has_only_counted(self, findings: [Finding], earlier: Slice) ->
 
 fn count_each(edit cells: List<Cell>, findings: [Finding]) {
   claim all_follow(cells, old cells) and has_counted(cells, findings)
-  claim counts_only(cells, old cells, findings)
+  claim counts_only(cells, old cells, findings) and decides_only(cells, old cells, findings)
   claim if has_counted(old cells, findings) { cells == old cells }
 
   for at, finding in findings {
     invariant all_follow(cells, old cells) and has_counted(cells, findings[..at])
-    invariant counts_only(cells, old cells, findings)
+    invariant counts_only(cells, old cells, findings) and decides_only(cells, old cells, findings)
 
     cells[finding.offset].count(finding.step, finding.reply)
   }
@@ -162,7 +172,26 @@ pub spec fn Slice.has_nothing_to_tell(self) -> Bool {
 // This is how a slice begins each round.
 pub spec fn Slice.has_just_announced(self, plan: Plan) -> Bool {
   @is_idle == @has_nothing_to_tell()
-    and every batch in @outbox { plan.table_number(batch.id.to) == plan.table_number(@id) }
+    and (every batch in @outbox { plan.table_number(batch.id.to) == plan.table_number(@id) })
+    and (every batch in @outbox {
+      every finding in batch.findings.value { finding.reply.plies() == @round }
+    })
+    and every offset, cell in @cells.value {
+      if cell.outcome is some(reply) and reply.plies() == @round {
+        @has_queued(plan, Address { slice: @id, offset }, reply)
+      }
+    }
+}
+
+// The queue has a finding for each step into this position.
+pub spec fn Slice.has_queued(self, plan: Plan, decided: Address, reply: Outcome) -> Bool {
+  opaque
+
+  if findings_about(plan, decided, reply) returns news {
+    every (to, finding) in news {
+      any batch in @outbox { batch.id.to == to and batch.findings.value.has(finding) }
+    }
+  }
 }
 
 // Queues a finding for each step into a position that's decided in as many plies as the round.
@@ -171,15 +200,7 @@ fn Slice.announce(edit self, plan: Plan) {
   claim @id == old @id and @round == old @round and identical(@cells, old @cells)
   claim @has_just_announced(plan)
 
-  // The queue gets every finding that's due, and no other.
-  claim every offset, cell in @cells.value {
-    if cell.outcome is some(reply) and reply.plies() == @round {
-      every (to, finding) in findings_about(plan, Address { slice: @id, offset }, reply) {
-        any batch in @outbox { batch.id.to == to and batch.findings.value.has(finding) }
-      }
-    }
-  }
-
+  // No finding is made up.
   claim every batch in @outbox {
     every finding in batch.findings.value { @is_due(plan, batch.id.to, finding) }
   }
@@ -190,14 +211,16 @@ fn Slice.announce(edit self, plan: Plan) {
     invariant if is_idle { by_slice.is_empty() }
     invariant every at in 0..offset {
       if @cells.value[at].outcome is some(reply) and reply.plies() == @round {
-        every (to, finding) in findings_about(plan, Address { slice: @id, offset: at }, reply) {
-          by_slice.get(to) is some(findings) and findings.has(finding)
+        if findings_about(plan, Address { slice: @id, offset: at }, reply) returns news {
+          has_gathered(by_slice, news)
         }
       }
     }
 
     invariant every to, findings in by_slice {
-      every finding in findings { @is_due(plan, to, finding) }
+      every finding in findings {
+        @is_due(plan, to, finding) and finding.reply.plies() == @round
+      }
     }
 
     reply = cell.outcome else continue
@@ -208,11 +231,34 @@ fn Slice.announce(edit self, plan: Plan) {
   }
 
   @is_idle = is_idle
-  for to, findings in take by_slice {
-    if plan.table_of(to) != plan.table_of(@id) { panic("a step stays in its table") }
-    id = BatchId { from: @id, to, round: @round }
-    @outbox.push(Batch { id, findings: Frozen.of(findings) })
+  @outbox = into_batches(plan, @id, @round, by_slice)
+}
+
+fn into_batches(
+  plan: Plan,
+  from: SliceId,
+  round: Plies,
+  take by_slice: Map<SliceId, List<Finding>>,
+) -> List<Batch> {
+  claim every to, findings in old by_slice {
+    any batch in result { batch.id.to == to and batch.findings.value == findings }
   }
+
+  claim every batch in result {
+    batch.id.from == from
+      and batch.id.round == round
+      and plan.table_number(batch.id.to) == plan.table_number(from)
+      and (old by_slice).get(batch.id.to) is some(findings)
+      and identical(batch.findings.value, findings)
+  }
+
+  var batches = List<Batch>()
+  for to, findings in take by_slice {
+    if plan.table_of(to) != plan.table_of(from) { panic("a step stays in its table") }
+    batches.push(Batch { id: BatchId { from, to, round }, findings: Frozen.of(findings) })
+  }
+
+  batches
 }
 
 spec fn Slice.is_due(self, plan: Plan, to: SliceId, finding: Finding) -> Bool {
@@ -224,8 +270,12 @@ spec fn Slice.is_due(self, plan: Plan, to: SliceId, finding: Finding) -> Bool {
   }
 }
 
+spec fn has_gathered(by_slice: Map<SliceId, List<Finding>>, news: [(SliceId, Finding)]) -> Bool {
+  every (to, finding) in news { by_slice.get(to) is some(findings) and findings.has(finding) }
+}
+
 fn gather(news: [(SliceId, Finding)], edit by_slice: Map<SliceId, List<Finding>>) {
-  claim every (to, finding) in news { by_slice.get(to) is some(findings) and findings.has(finding) }
+  claim has_gathered(by_slice, news)
   claim every to, earlier in old by_slice {
     every finding in earlier { by_slice.get(to) is some(findings) and findings.has(finding) }
   }
@@ -240,7 +290,9 @@ fn gather(news: [(SliceId, Finding)], edit by_slice: Map<SliceId, List<Finding>>
 }
 
 // What to tell the positions one step before this one, and the slice that has each.
-fn findings_about(plan: Plan, decided: Address, reply: Outcome) -> List<(SliceId, Finding)> {
+pub fn findings_about(plan: Plan, decided: Address, reply: Outcome) -> List<(SliceId, Finding)> {
+  claim every (_, finding) in result { finding.reply == reply }
+
   plan.board.predecessors(plan.position_at(decided)).map(((earlier, step)) => {
     address = plan.address_of(earlier)
     (address.slice, Finding { offset: address.offset, step, reply })

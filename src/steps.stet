@@ -114,7 +114,10 @@ proof fn news_is_timely(history: History, slice: Slice, batch: Batch) {
     history.has_sent(batch),
     batch.id.to == slice.id
   require not has_counted(slice.cells.value, batch.findings.value)
-  claim batch.id.round >= slice.round
+  claim every finding in batch.findings.value {
+    finding.reply.plies() is some(plies) and plies >= slice.round
+  }
+
   claim history.was_busy(history.plan.table_number(slice.id), slice.round)
 
   trail_is_sound(history, slice.id)
@@ -252,5 +255,23 @@ pub proof fn draws_end_the_table(history: History, finished: Int, id: Int) {
   prove history.trails[id].rounds[last].is_idle
   prove every round in 0..last { history.has_settled(id, round) } by {
     prove history.is_over(table, round)
+  }
+}
+
+pub proof fn every_result_was_told(history: History, decided: Address, reply: Outcome) {
+  require history.is_sound(), history.has_ended(decided.slice)
+  require history.trails[decided.slice].latest is some(slice)
+    and decided.offset < slice.cells.size
+    and slice.cells.value[decided.offset].outcome == reply
+  claim if findings_about(history.plan, decided, reply) returns news {
+    every (to, finding) in news { history.has_counted_one(to, finding) }
+  }
+
+  trail_is_sound(history, decided.slice)
+  if reply is :win(plies) | :loss(plies) {
+    prove plies < history.trails[decided.slice].rounds.size
+    begun = history.trails[decided.slice].rounds[plies]
+    prove begun.cells.value[decided.offset].outcome == reply
+    prove begun.has_queued(history.plan, decided, reply)
   }
 }
