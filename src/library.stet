@@ -1,6 +1,6 @@
 // One computer's copies of the slices that are finished.
 import ./board { Move, Position }
-import ./outcome { Outcome, judge }
+import ./outcome { Outcome, judge, keeps }
 import ./plan { Plan, SliceId, Table }
 
 // A finished slice, with an outcome for each of its positions.
@@ -41,6 +41,16 @@ pub fn Library.outcome(self, plan: Plan, position: Position) -> Outcome {
 
 // Works out a position from those that its moves lead to, whose pages have to be here.
 pub fn Library.look_ahead(self, plan: Plan, position: Position) -> Answer {
+  spec legal = plan.board.moves(position)
+  claim (result.outcome is :win(_))
+    == any move in legal { @outcome(plan, position.after(move)) is :loss(_) }
+  claim (result.outcome is :loss(_))
+    == every move in legal { @outcome(plan, position.after(move)) is :win(_) }
+  claim match result.move {
+    none => legal.is_empty() and result.outcome == :loss(0)
+    some(move) => legal.has(move) and keeps(result.outcome, @outcome(plan, position.after(move)))
+  }
+
   moves = plan.board.moves(position)
   judgment = judge(moves.map(move => @outcome(plan, position.after(move))))
   Answer { outcome: judgment.outcome, move: judgment.choice.map(choice => moves[choice]) }

@@ -4,9 +4,21 @@ import ./library { Library }
 import ./outcome { Outcome }
 import ./plan { Plan, Table }
 
+// Every entry of every table is what its moves make it.
+pub spec fn is_consistent(plan: Plan, library: Library) -> Bool {
+  every table in plan.tables {
+    every index in 0..plan.table_size(table) {
+      position = plan.nth_position(table, index)
+      library.outcome(plan, position) == library.look_ahead(plan, position).outcome
+    }
+  }
+}
+
 // Returns a position whose outcome doesn't follow from its moves. If there's none, the tables are
 // right, since the plies of a win or a loss count down to a finished game.
 pub fn find_mistake(plan: Plan, library: Library) -> Position? {
+  claim if result is none { is_consistent(plan, library) }
+
   for table in plan.tables {
     for index in 0..plan.table_size(table) {
       position = plan.nth_position(table, index)
@@ -20,6 +32,8 @@ pub fn find_mistake(plan: Plan, library: Library) -> Position? {
 }
 
 pub fn write_positions<E>(plan: Plan, library: Library, write: fn([u8]) fails E) {
+  proved require is_consistent(plan, library)
+
   write("white\tblack\tresult\tplies\tmove\ttakes\n")
   for table in plan.tables {
     for index in 0..plan.table_size(table) {
@@ -31,6 +45,8 @@ pub fn write_positions<E>(plan: Plan, library: Library, write: fn([u8]) fails E)
 }
 
 pub fn write_summary<E>(plan: Plan, library: Library, write: fn([u8]) fails E) {
+  proved require is_consistent(plan, library)
+
   write("table\tpositions\twins\tlosses\tdraws\tlongest\n")
   for table in plan.tables { write(summary_line(plan, library, table)) }
 }

@@ -67,7 +67,7 @@ pub fn judge(replies: [Outcome]) -> Judgment {
   Judgment { outcome: replies[best].one_ply_earlier(), choice: best }
 }
 
-spec fn keeps(outcome: Outcome, reply: Outcome) -> Bool {
+pub spec fn keeps(outcome: Outcome, reply: Outcome) -> Bool {
   match outcome {
     :win(plies) => reply is :loss(rest) and plies == rest + 1
     :loss(plies) => reply is :win(rest) and plies == rest + 1
