@@ -2,6 +2,7 @@ import ./expected { expect_outcomes }
 import ./referee { Referee, Truth }
 
 const tiny_game = Truth(4, 4)
+const tiniest_game = Truth(4, 3)
 
 // Far more than any of these runs needs, so that one that's stuck fails.
 const max_ticks = 100_000
@@ -9,14 +10,20 @@ const max_ticks = 100_000
 // Checks the rules after every tick, and every computer's tables at the end.
 fn run_refereed(plan: Plan, truth: Truth, conditions: Conditions) -> Cluster {
   var cluster = Cluster(plan, conditions), referee = Referee()
+  finish(edit cluster, edit referee, truth)
+  cluster
+}
+
+fn finish(edit cluster: Cluster, edit referee: Referee, truth: Truth) {
   while not cluster.is_done() {
     expect cluster.now < max_ticks
     cluster.tick()
     referee.watch(cluster, truth)
   }
 
-  for machine in cluster.machines { expect_outcomes(plan, machine.disk.library, truth.outcomes) }
-  cluster
+  for machine in cluster.machines {
+    expect_outcomes(cluster.job.plan, machine.disk.library, truth.outcomes)
+  }
 }
 
 type Few = Int where 1 <= it <= 5
@@ -47,4 +54,73 @@ test "the rules hold through longer games, with many faults of every kind" {
   traffic = cluster.network.traffic
   expect min(traffic.lost, traffic.repeated) > 500
   expect min(cluster.crash_count, cluster.handover_count()) > 50
+}
+
+type Crowd = Int where 1 <= it <= 16
+type Ticks = Int where 0 <= it <= 400
+
+// What's already on its way is carried over, and arrives no sooner than it was going to.
+fn Cluster.change_weather(edit self, conditions: Conditions) {
+  @conditions = conditions
+  var network = Network(conditions.links, random.stream(conditions.seed, 0))
+  for arrival, envelopes in @network.in_flight {
+    for envelope in envelopes { network.send(envelope, arrival - 1) }
+  }
+
+  @network = network
+}
+
+// The worst faults let next to nothing get done, so they strike in the middle of a run.
+test "the rules hold through a storm of any strength, and the job finishes once it's over" (
+  seed: Int,
+  nodes: Crowd,
+  slices: Crowd,
+  max_delay: Crowd,
+  loss: Percent,
+  repeats: Percent,
+  crashes: Percent,
+  handovers: Percent,
+  onset: Ticks,
+) {
+  set_time_limit(120s)
+  calm = Conditions { nodes, seed }
+  var cluster = Cluster(Plan(4, 3, slices), calm), referee = Referee()
+  for tick in 0..onset + 200 {
+    if tick == onset {
+      cluster.change_weather(Conditions {
+        ..calm,
+        links: Links { loss, repeats, max_delay },
+        crashes,
+        handovers,
+      })
+    }
+
+    cluster.tick()
+    referee.watch(cluster, tiniest_game)
+  }
+
+  cluster.change_weather(calm)
+  finish(edit cluster, edit referee, tiniest_game)
+}
+
+test "the rules hold, and the job finishes, with one fault or one size at an extreme" {
+  set_time_limit(120s)
+  usual = Conditions {
+    nodes: 3,
+    links: Links { loss: 10, repeats: 10, max_delay: 2 },
+    crashes: 2,
+    handovers: 5,
+  }
+
+  (slices, conditions) = each(
+    (3, Conditions { ..usual, crashes: 70 }),
+    (3, Conditions { ..usual, handovers: 99 }),
+    (3, Conditions { ..usual, links: Links { loss: 90 } }),
+    (3, Conditions { ..usual, links: Links { repeats: 99, max_delay: 40 } }),
+    (3, Conditions { ..usual, nodes: 40 }),
+    // This leaves some slices of the smallest table with no positions.
+    (60, usual),
+  )
+
+  _ = run_refereed(Plan(4, 3, slices), tiniest_game, conditions)
 }
