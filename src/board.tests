@@ -72,3 +72,30 @@ test "going backward finds each legal step exactly once, under its own id" {
     expect steps.count_ones() == board.moves(position).count(move => move.taken == 0)
   }
 }
+
+type Place = Int where 0 <= it < 50
+type Side = List<Place> where 1 <= it.size <= 7
+
+test "each step is found again from where it leads, on boards of any size" (
+  size: BoardSize,
+  movers: Side,
+  waiters: Side,
+) {
+  board = Board.new(size)
+  mover = Set.of(movers.map(place => place % board.square_count()))
+  waiter = Set.of(waiters.map(place => place % board.square_count())).difference(mover)
+  position = position_of(Setup { mover: mover.keys(), waiter: waiter.keys() })
+
+  var found: Steps = 0
+  for move in board.moves(position).filter(move => move.taken == 0) {
+    ways_back =
+      board.predecessors(position.after(move)).filter(((earlier, _)) => earlier == position)
+    expect ways_back.size == 1 and (found >> ways_back[0].1) & 1 == 0
+    found |= u32(1) << ways_back[0].1
+  }
+
+  expect found == board.legal_steps(position)
+  for (earlier, _) in board.predecessors(position) {
+    expect board.moves(earlier).any(move => earlier.after(move) == position)
+  }
+}
