@@ -61,7 +61,6 @@ pub fn Bulletin.reports(self, plan: Plan, slice: SliceId) -> List<Report?> {
   }
 
   first = plan.first_slice(plan.table_of(slice))
-  prove first == slice / plan.slices_per_table * plan.slices_per_table
   @notices[first..first + plan.slices_per_table].map(notice => notice.report)
 }
 

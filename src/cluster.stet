@@ -45,6 +45,8 @@ proof fn machine_still_fits(
   claim machine.fits(later, id)
 
   others_still_fit(machine.disk, earlier, later, actor)
+
+  // The same goes for its memory.
   if machine.power is :on(node) { others_still_fit(node.solver, earlier, later, actor) }
 }
 
@@ -92,7 +94,6 @@ pub fn Cluster.tick(edit self) {
   var arrivals = by_recipient(@network.take_arrivals(@now), @ledger)
   for id in 0..@machines.size {
     invariant every _, inbox in arrivals { all_fit(inbox, @ledger) }
-    invariant @is_later_than(old self)
 
     spec before = @ledger
     match @machines[id].power {
@@ -136,6 +137,8 @@ fn Cluster.run(edit self, id: NodeId, inbox: [Envelope]) {
   is_crashing = strikes(@conditions.crashes, edit @rng)
   if not is_crashing or strikes(50, edit @rng) {
     var mail = node.save_and_send(@job, edit machine.disk, @now)
+
+    // The turn counts only now that it's saved. A crash before this leaves the ledger as it was.
     @ledger = machine.disk.ledger
     prove @ledger.comes_from(old @ledger, id)
     prove every _, envelopes in @network.in_flight { all_fit(envelopes, @ledger) } by {
@@ -143,11 +146,7 @@ fn Cluster.run(edit self, id: NodeId, inbox: [Envelope]) {
     }
 
     if is_crashing { mail.truncate(@rng.between(0, mail.size)) }
-    for envelope in take mail {
-      invariant @network.fits(@ledger)
-
-      @network.send(envelope, @now)
-    }
+    for envelope in take mail { @network.send(envelope, @now) }
   }
 
   if is_crashing {
@@ -162,9 +161,6 @@ fn receive_all(edit node: Node, inbox: [Envelope]) {
     and node.solver.ledger.comes_from(old node.solver.ledger, node.solver.me)
 
   for envelope in inbox {
-    invariant node.solver.me == old node.solver.me
-      and node.solver.ledger.comes_from(old node.solver.ledger, node.solver.me)
-
     proof mail_still_fits(inbox, old node.solver.ledger, node.solver.ledger, node.solver.me)
     node.receive(envelope)
   }

@@ -102,12 +102,6 @@ proof fn table_has_ended(cluster: Cluster, id: SliceId) {
   require id < cluster.ledger.entries.size, has_draws_beside(cluster, id)
   claim cluster.ledger.history.has_ended(id)
 
-  prove any other, trail in cluster.ledger.history.trails {
-    trail.is_finished
-      and trail.latest is not none
-      and cluster.job.plan.table_number(other) == cluster.job.plan.table_number(id)
-  }
-
   prove every other, trail in cluster.ledger.history.trails {
     if trail.is_finished
         and trail.latest is not none

@@ -110,7 +110,6 @@ fn count_each(edit cells: List<Cell>, findings: [Finding]) {
 
   for at, finding in findings {
     invariant all_follow(cells, old cells) and has_counted(cells, findings[..at])
-    invariant counts_only(cells, old cells, findings) and decides_only(cells, old cells, findings)
 
     cells[finding.offset].count(finding.step, finding.reply)
   }
@@ -208,7 +207,6 @@ fn Slice.announce(edit self, plan: Plan) {
   var by_slice = Map<SliceId, List<Finding>>(), is_idle = true
   for offset, cell in @cells.value {
     invariant is_idle == every at in 0..offset { not @cells.value[at].is_due_from(@round) }
-    invariant if is_idle { by_slice.is_empty() }
     invariant every at in 0..offset {
       if @cells.value[at].outcome is some(reply) and reply.plies() == @round {
         if findings_about(plan, Address { slice: @id, offset: at }, reply) returns news {

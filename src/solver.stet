@@ -190,10 +190,7 @@ pub fn Solver.queued(self) -> List<Batch> {
 
   var batches = List<Batch>()
   for holding in @holdings {
-    if holding is :working(slice) {
-      proof history.queue_was_sent(@ledger.history, slice)
-      batches.extend(slice.outbox)
-    }
+    if holding is :working(slice) { batches.extend(slice.outbox) }
   }
 
   batches
@@ -244,7 +241,6 @@ fn Solver.advance(edit self, plan: Plan, id: SliceId) {
   @bulletin.post(id, notice)
   reports = @bulletin.reports(plan, id)
   prove every other, heard in @bulletin.notices { @ledger.history.bears_out(other, heard.report) }
-  prove @ledger.history.are_reports_of(plan.table_number(id), reports)
   match next_step(reports, slice.round) {
     :wait => return
     :next_round => {
@@ -253,6 +249,7 @@ fn Solver.advance(edit self, plan: Plan, id: SliceId) {
       proof history.going_on(@ledger.history, before, slice)
     }
     :declare_draws => {
+      // Every slice really was idle in this round, however old the reports are.
       proof history.reading_reports(@ledger.history, plan.table_number(id), reports, slice.round)
       proof history.finishing(@ledger.history, slice)
       @library.add(id, slice.declare_draws(plan, reports))

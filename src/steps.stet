@@ -95,6 +95,8 @@ pub spec fn History.leads_to(self, later: History) -> Bool {
   later.is_sound() and later.follows(self)
 }
 
+// Each step that a slice takes has a lemma, which requires what makes that step safe.
+
 pub proof fn starting(history: History, slice: Slice) {
   require history.is_sound(), history.may_start(slice.id)
   require history.trails.get(slice.id) is some(trail)
@@ -103,7 +105,6 @@ pub proof fn starting(history: History, slice: Slice) {
   require slice.round == 0, slice.has_just_announced(history.plan)
   claim history.leads_to(history.with_slice(slice))
 
-  trail_is_sound(history, slice.id)
   change_one(history, history.with_slice(slice), slice.id)
 }
 
@@ -121,12 +122,11 @@ proof fn news_is_timely(history: History, slice: Slice, batch: Batch) {
   claim history.was_busy(history.plan.table_number(slice.id), slice.round)
 
   trail_is_sound(history, slice.id)
-  trail_is_sound(history, batch.id.from)
   prove history.plan.table_number(batch.id.from) == history.plan.table_number(slice.id)
   prove not history.has_counted(batch)
-  prove not history.has_settled(batch.id.from, batch.id.round)
+
+  // The receiver leaves a round only once it's over.
   prove not history.is_over(history.plan.table_number(slice.id), batch.id.round)
-  prove history.was_busy(history.plan.table_number(slice.id), batch.id.round)
 }
 
 pub proof fn counting(history: History, before: Slice, after: Slice, batch: Batch) {
@@ -155,18 +155,9 @@ pub proof fn acknowledging(history: History, before: Slice, after: Slice, batch:
   change_one(history, history.with_slice(after), before.id)
 }
 
-pub proof fn queue_was_sent(history: History, slice: Slice) {
-  require history.is_sound(), history.has_latest(slice)
-  claim every batch in slice.outbox { history.has_sent(batch) }
-
-  trail_is_sound(history, slice.id)
-}
-
 pub proof fn reporting(history: History, slice: Slice) {
   require history.is_sound(), history.has_latest(slice), slice.outbox.is_empty()
   claim history.bears_out(slice.id, Report { round: slice.round, is_idle: slice.is_idle })
-
-  trail_is_sound(history, slice.id)
 }
 
 // These are a true report from each of the table's slices, and from no other.
@@ -181,17 +172,7 @@ pub spec fn History.are_reports_of(self, table: Int, reports: [Report?]) -> Bool
     }
 }
 
-proof fn reading_a_report(history: History, id: Int, report: Report, round: Int) {
-  require history.is_sound(), history.bears_out(id, report), 0 <= round <= report.round
-  claim history.has_settled(id, round)
-  claim if report.round > round or not report.is_idle {
-    history.was_busy(history.plan.table_number(id), round)
-  }
-
-  trail_is_sound(history, id)
-  if report.round > round { prove history.is_over(history.plan.table_number(id), round) }
-}
-
+// A slice that has gone further has seen that this round was over, and busy.
 pub proof fn reading_reports(history: History, table: Int, reports: [Report?], round: Plies) {
   require history.is_sound(), history.are_reports_of(table, reports)
   require every heard in reports { heard is some(last) and last.round >= round }
@@ -200,18 +181,6 @@ pub proof fn reading_reports(history: History, table: Int, reports: [Report?], r
     history.was_quiet(table, round)
   } else {
     history.was_busy(table, round)
-  }
-
-  prove every id in 0..history.trails.size {
-    every heard in reports {
-      if heard is some(report) and history.bears_out(id, heard) {
-        history.has_settled(id, round)
-          and (report == Report { round, is_idle: true }
-            or history.was_busy(history.plan.table_number(id), round))
-      }
-    }
-  } by {
-    if heard is some(report) { reading_a_report(history, id, report, round) }
   }
 }
 
@@ -245,19 +214,16 @@ pub proof fn draws_end_the_table(history: History, finished: Int, id: Int) {
   require history.plan.table_number(id) == history.plan.table_number(finished)
   claim history.has_ended(id)
 
-  trail_is_sound(history, finished)
-  trail_is_sound(history, id)
   table = history.plan.table_number(id)
   last = history.trails[finished].rounds.size - 1
-  prove history.was_quiet(table, last)
   prove not history.was_busy(table, last)
+
+  // A slice leaves a round only if it was busy, so every slice is still in this one.
   prove history.trails[id].rounds.size == last + 1
-  prove history.trails[id].rounds[last].is_idle
-  prove every round in 0..last { history.has_settled(id, round) } by {
-    prove history.is_over(table, round)
-  }
+  prove every round in 0..last { history.has_settled(id, round) }
 }
 
+// A result was queued in the round for its length, and every round's queue has been counted.
 pub proof fn every_result_was_told(history: History, decided: Address, reply: Outcome) {
   require history.is_sound(), history.has_ended(decided.slice)
   require history.trails[decided.slice].latest is some(slice)
@@ -269,7 +235,6 @@ pub proof fn every_result_was_told(history: History, decided: Address, reply: Ou
 
   trail_is_sound(history, decided.slice)
   if reply is :win(plies) | :loss(plies) {
-    prove plies < history.trails[decided.slice].rounds.size
     begun = history.trails[decided.slice].rounds[plies]
     prove begun.cells.value[decided.offset].outcome == reply
     prove begun.has_queued(history.plan, decided, reply)
