@@ -58,30 +58,56 @@ is in charge. Each passes on a bulletin of the latest that it has heard about ev
 | solver, node | The rules that each computer follows, and its messages |
 | network, cluster | The simulation |
 | listing, events, main | The command |
+| safety | The rules about all the computers together, as they're proved |
+| ledger, history, steps | Why they hold. Every disk and message fits one ledger, which is never built |
 
 ## What's proved, checked and tested
 
-**Proved,** each about one computer, whatever it's sent:
-- Given what each move leaves the opponent, a position is judged a win just if some move leaves the
-  opponent lost, and a loss just if all leave the opponent winning. The chosen move keeps the
-  result, and no other wins sooner or holds out longer.
-- A new finding lowers an undecided position's unresolved count by exactly one, and a repeat changes
-  nothing. Counting and working on a slice never bring a counted move back or change a result.
-- A slice is packed and adopted with its counts unchanged. Its giver does no more work on the packed
-  copy, and a computer that has adopted it refuses that copy from then on.
-- When a computer gathers the messages to send, its disk holds its whole solving state.
-- A slice declares draws only when it has nothing queued, and holds as many reports as its table has
-  slices, all idle in its own round. That these are the right slices' reports is only tested.
-- A slice starts only when its computer has every slice of each smaller table that it can reach.
+**Proved, of all the computers together.** These hold after every tick, for any number of computers,
+slices and rounds, and whichever losses, repeats, delays, crashes and handovers strike:
+- **No move is counted twice.** A count that has been saved never goes back, whoever has the slice
+  later, and a result never changes.
+- **No draw is declared early.** Once a table has draws, all its slices have started, and none has a
+  finding queued or a result left to announce. Any finding for it that's still on the network is a
+  repeat of one that was counted. Each win and loss has reached every position that was found to be
+  one step before it, unless that was decided already.
+- **No table is started early.** While a slice is worked on, and afterward, every slice of each
+  smaller table that it can reach is finished and on some disk.
+- **No slice is lost, or worked on by two computers.** Some disk always has it: unstarted, in work,
+  finished, or packed for a computer that won't refuse it.
+- Every acknowledgment and report is true, and all copies of a finished slice are the same.
 
-**Checked on every run:** before anything is printed, each position's result is compared with the
-results of its moves. A mismatch would stop the program.
+**Proved, of one computer:**
+- Given what each move leaves the opponent, a position is judged a win just if some move leaves the
+  opponent lost, and a loss just if all leave the opponent winning. The chosen move is one of those
+  that were found. It keeps the result, and brings a decided game one ply nearer its end.
+- Of the outcomes that it's given, `judge` picks the quickest win or the slowest loss.
+- A new finding lowers an undecided position's unresolved count by exactly one, and a repeat changes
+  nothing. A batch counts no move that it doesn't name.
+- A slice begins a round idle just if it has no result to announce, then or later. It queues every
+  finding that's due in that round, and no other.
+- A batch that arrives is acknowledged just if its slice is worked on there, and then it's counted.
+- A slice is packed and adopted with its counts unchanged, and a repeated parcel is refused. A
+  computer lets a slice go only when it has the finished page, or has heard that the slice arrived.
+- A slice starts only when its own computer has all the smaller tables that it can reach.
+
+**Where the proofs stop.** They're about this simulation, in which a save is whole or doesn't happen,
+a disk survives a crash, and a message isn't forged or damaged. They say that nothing bad happens, so
+they'd also hold of a run that stalled or panicked. They take a position's moves, its predecessors
+and its number from code that's only tested.
+
+**Checked on every run:**
+- That the results are right. Each position's result is compared with the results of its moves, and
+  a mismatch would stop the program. It's proved that the check leaves out no entry of the plan's
+  tables, and that the listing and the summary are written only after it has passed.
+- That a finding goes to a slice of its own table, and a parcel to the computer that it names.
 
 **Only tested:**
-- The legal moves, the numbering of positions, and the printed results and moves. They're compared
-  with a plain model that shares no code with the program and solves the game forward.
-- That the computers together keep the rules. In simulations with every kind of fault, a referee
-  looks at all the disks and messages after each tick. It checks that each slice is in one place, no
-  move is counted twice across owners, no finding is left when draws are declared, and no table
-  starts early.
-- That a run finishes.
+- The legal moves, the numbering of positions, each position's first count, and the printed results
+  and moves. They're compared with a plain model that shares no code with the program and solves the
+  game forward. The predecessors are compared with the legal moves.
+- That a run finishes, and with the model's tables. Simulations have up to 40 computers, up to 60
+  slices a table, and spells in which each fault strikes up to 99 percent of the time. After each
+  tick, a referee that doesn't use the ledger checks the disks and messages against the rules.
+- That larger jobs pass the check. The scripts in test/ solve four pieces on 8 by 8 and on 10 by 10,
+  where games last up to 61 plies.

@@ -62,6 +62,7 @@ pub type Node {
 // Starts from what was last saved, whether for the first time or after a crash.
 pub fn Node.boot(disk: Solver) -> Node { Node { solver: disk } }
 
+// Like Solver.catch_up, this does nothing at run time.
 pub fn Node.catch_up(edit self, ledger: ProofOnly<Ledger>) {
   proved require ledger.is_sound() and @solver.fits(ledger) and @replies.is_empty()
   claim identical(@solver.ledger, ledger)
