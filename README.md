@@ -81,12 +81,12 @@ slices and rounds, and whichever losses, repeats, delays, crashes and handovers 
 - Given what each move leaves the opponent, a position is judged a win just if some move leaves the
   opponent lost, and a loss just if all leave the opponent winning. The chosen move is one of those
   that were found. It keeps the result, and brings a decided game one ply nearer its end.
-- Of the outcomes that it's given, `judge` picks the quickest win or the slowest loss.
+- Of the outcomes that are compared, the quickest win or the slowest loss is chosen.
 - A new finding lowers an undecided position's unresolved count by exactly one, and a repeat changes
   nothing. A batch counts no move that it doesn't name.
 - A slice begins a round idle just if it has no result to announce, then or later. It queues every
   finding that's due in that round, and no other.
-- A batch that arrives is acknowledged just if its slice is worked on there, and then it's counted.
+- A batch is acknowledged just if its slice is worked on where it arrives, and only once it's counted.
 - A slice is packed and adopted with its counts unchanged, and a repeated parcel is refused. A
   computer lets a slice go only when it has the finished page, or has heard that the slice arrived.
 - A slice starts only when its own computer has all the smaller tables that it can reach.
