@@ -1,8 +1,20 @@
 #!/bin/sh
-# A job of 392 positions shouldn't take long, however many slices it's cut into.
+# The work has to grow about in step with each size of the simulation. Each of these runs makes one
+# size huge, and takes a few seconds at most. Work that grew with its square would take minutes.
 set -eu
 
-ulimit -t 30
+# This counts each run's own processor time, so it doesn't matter what else the machine is doing.
+ulimit -t 40
+
 "$PROGRAM" --size 4 > expected
-"$PROGRAM" --size 4 --slices 65535 --nodes 1 > found
-cmp expected found
+try() {
+  echo "trying $*"
+  "$PROGRAM" --size 4 "$@" > found 2> events
+  cmp expected found
+}
+
+calm='--loss 0 --crashes 0 --handovers 0 --max-delay 1'
+try --max-delay 65535 --handovers 0
+try --nodes 10000 --slices 1 $calm
+try --slices 65535 --nodes 2 --verbose $calm
+try --slices 65535 --nodes 1
