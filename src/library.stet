@@ -21,6 +21,10 @@ pub fn Library.page(self, slice: SliceId) -> Page? { @pages[slice] }
 
 pub fn Library.has(self, slice: SliceId) -> Bool { @pages[slice] is not none }
 
+pub spec fn Library.has_all_of(self, earlier: Library) -> Bool {
+  every slice, page in earlier.pages { page is none or @pages.get(slice) is some(some(_)) }
+}
+
 pub fn Library.is_complete(self) -> Bool { @pages.all(page => page is not none) }
 
 // Says whether all the tables that this one's captures reach are here, down to their last slice.

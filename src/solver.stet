@@ -4,8 +4,9 @@ import ./bulletin { Bulletin, NodeCount, NodeId, Notice }
 import ./history
 import ./ledger { Ledger }
 import ./library { Library, Page }
+import ./outcome { Plies }
 import ./plan { Plan, SliceId }
-import ./rounds { next_step }
+import ./rounds { Report, is_quiet, next_step }
 import ./slice { Batch, BatchId, Slice, has_counted }
 
 // A slice on its way to a new owner, with the notice that the new owner will post.
@@ -27,6 +28,7 @@ pub type Solver {
   claim @ledger.is_sound() and @fits(@ledger)
   claim every method except [catch_up] { @ledger.comes_from(old @ledger, @me) }
   claim every method { @me == old @me }
+  claim every method { @library.has_all_of(old @library) }
 
   // So a parcel that has been taken once is refused ever after.
   claim every method { @bulletin.remembers_handovers_of(old @bulletin) }
@@ -63,6 +65,13 @@ spec fn Solver.keeps_slices_of(self, earlier: Solver) -> Bool {
       else => false
     }
   }
+}
+
+proof fn slices_stay_kept(first: Solver, second: Solver, third: Solver) {
+  require second.keeps_slices_of(first), third.keeps_slices_of(second)
+  require third.library.has_all_of(second.library)
+  require third.bulletin.remembers_handovers_of(second.bulletin)
+  claim third.keeps_slices_of(first)
 }
 
 pub fn Solver.new(plan: Plan, me: NodeId, nodes: NodeCount) -> Solver {
@@ -200,14 +209,14 @@ pub fn Solver.queued(self) -> List<Batch> {
 pub fn Solver.work(edit self, plan: Plan) {
   proved require identical(plan, @ledger.history.plan)
 
-  for id in 0..@holdings.size {
+  // Deciding to start or to go on means reading whole tables, so it isn't done for each slice.
+  for number in 0..plan.tables.size {
     invariant @keeps_slices_of(old self) and @ledger.comes_from(old @ledger, @me)
 
-    match @holdings[id] {
-      :unstarted => @start_if_ready(plan, id)
-      :working(_) => @advance(plan, id)
-      :nothing | :leaving(_) => {}
-    }
+    own = @own_slices(plan, number)
+    if own.is_empty() { continue }
+    @advance_together(plan, own)
+    @start_if_ready(plan, own)
   }
 
   // Findings between two slices here have no need of the network.
@@ -218,45 +227,118 @@ pub fn Solver.work(edit self, plan: Plan) {
   }
 }
 
-fn Solver.start_if_ready(edit self, plan: Plan, id: SliceId) {
-  proved require identical(plan, @ledger.history.plan)
-  proved require @holdings.get(id) is some(:unstarted)
+// The slices of the plan's nth table that are this computer's to solve.
+fn Solver.own_slices(self, plan: Plan, number: Size) -> List<SliceId> {
+  claim every id in result { id < @holdings.size and plan.table_number(id) == number }
 
-  if @library.is_ready_for(plan, plan.table_of(id)) {
-    slice = Slice.start(plan, id, @library)
-    proof history.starting(@ledger.history, slice)
-    @holdings[id] = :working(slice)
-    @ledger = proof_only(@ledger.with_holding(id, @holdings[id]))
+  var own = List<SliceId>()
+  first = number * plan.slices_per_table
+  for id in first..first + plan.slices_per_table {
+    if @holdings[id] is :unstarted | :working(_) { own.push(id) }
+  }
+
+  own
+}
+
+spec fn Solver.are_of_one_table(self, plan: Plan, ids: [SliceId]) -> Bool {
+  ids.size > 0 and every id in ids {
+    id < @holdings.size and plan.table_number(id) == plan.table_number(ids[0])
   }
 }
 
-fn Solver.advance(edit self, plan: Plan, id: SliceId) {
-  proved require identical(plan, @ledger.history.plan)
+fn Solver.start_if_ready(edit self, plan: Plan, ids: [SliceId]) {
+  proved require identical(plan, @ledger.history.plan) and @are_of_one_table(plan, ids)
 
-  :working(slice) = edit @holdings[id] else return
-  report = slice.report() else return
-  spec before = slice
-  proof history.reporting(@ledger.history, slice)
-  notice = Notice { ..@bulletin.notices[id], report }
-  @bulletin.post(id, notice)
-  reports = @bulletin.reports(plan, id)
-  prove every other, heard in @bulletin.notices { @ledger.history.bears_out(other, heard.report) }
-  match next_step(reports, slice.round) {
-    :wait => return
-    :next_round => {
-      proof history.reading_reports(@ledger.history, plan.table_number(id), reports, slice.round)
-      slice.begin_next_round(plan)
-      proof history.going_on(@ledger.history, before, slice)
-    }
-    :declare_draws => {
-      // Every slice really was idle in this round, however old the reports are.
-      proof history.reading_reports(@ledger.history, plan.table_number(id), reports, slice.round)
-      proof history.finishing(@ledger.history, slice)
-      @library.add(id, slice.declare_draws(plan, reports))
-      @bulletin.post(id, Notice { ..notice, is_finished: true })
-      @holdings[id] = :nothing
-    }
+  if not ids.any(id => @holdings[id] is :unstarted) { return }
+  if not @library.is_ready_for(plan, plan.table_of(ids[0])) { return }
+  for id in ids {
+    invariant @keeps_slices_of(old self) and @ledger.comes_from(old @ledger, @me)
+    invariant identical(@library, old @library)
+
+    if @holdings[id] is :unstarted { @start(plan, id) }
+  }
+}
+
+fn Solver.start(edit self, plan: Plan, id: SliceId) {
+  proved require identical(plan, @ledger.history.plan)
+  proved require @holdings.get(id) is some(:unstarted)
+  proved require @library.is_ready_for(plan, plan.table_of(id))
+  claim identical(@library, old @library)
+
+  slice = Slice.start(plan, id, @library)
+  proof history.starting(@ledger.history, slice)
+  @holdings[id] = :working(slice)
+  @ledger = proof_only(@ledger.with_holding(id, @holdings[id]))
+}
+
+fn Solver.advance_together(edit self, plan: Plan, ids: [SliceId]) {
+  proved require identical(plan, @ledger.history.plan) and @are_of_one_table(plan, ids)
+
+  for id in ids {
+    invariant identical(@holdings, old @holdings) and identical(@ledger, old @ledger)
+
+    @post_report(id)
   }
 
+  // A slice that's a round ahead of another has to wait for it.
+  round = ids.filter_map(id => @round_of(id)).min() else return
+  reports = @bulletin.reports(plan, ids[0])
+  step = next_step(reports, round)
+  if step is :wait { return }
+
+  // The round really is over, however old the reports are.
+  prove every other, heard in @bulletin.notices { @ledger.history.bears_out(other, heard.report) }
+  proof history.reading_reports(@ledger.history, plan.table_number(ids[0]), reports, round)
+  for id in ids {
+    invariant @keeps_slices_of(old self) and @ledger.comes_from(old @ledger, @me)
+
+    spec before = self
+    if step is :declare_draws {
+      @declare_draws(plan, id, round, reports)
+    } else {
+      @begin_round_after(plan, id, round)
+    }
+
+    proof slices_stay_kept(old self, before, self)
+  }
+}
+
+fn Solver.round_of(self, id: SliceId) -> Plies? {
+  if @holdings[id] is :working(slice) { slice.round } else { none }
+}
+
+fn Solver.post_report(edit self, id: SliceId) {
+  claim identical(self, Solver { ..old self, bulletin: @bulletin })
+
+  :working(slice) = @holdings[id] else return
+  report = slice.report() else return
+  proof history.reporting(@ledger.history, slice)
+  @bulletin.post(id, Notice { ..@bulletin.notices[id], report })
+}
+
+fn Solver.begin_round_after(edit self, plan: Plan, id: SliceId, round: Plies) {
+  proved require identical(plan, @ledger.history.plan)
+  proved require @ledger.history.is_over(plan.table_number(id), round)
+  proved require @ledger.history.was_busy(plan.table_number(id), round)
+
+  :working(slice) = edit @holdings[id] else return
+  if slice.report()?.round != round { return }
+  spec before = slice
+  slice.begin_next_round(plan)
+  proof history.going_on(@ledger.history, before, slice)
+  @ledger = proof_only(@ledger.with_holding(id, @holdings[id]))
+}
+
+fn Solver.declare_draws(edit self, plan: Plan, id: SliceId, round: Plies, reports: [Report?]) {
+  proved require identical(plan, @ledger.history.plan)
+  proved require reports.size == plan.slices_per_table and is_quiet(reports, round)
+  proved require @ledger.history.was_quiet(plan.table_number(id), round)
+
+  :working(slice) = @holdings[id] else return
+  if slice.report()?.round != round { return }
+  proof history.finishing(@ledger.history, slice)
+  @library.add(id, slice.declare_draws(plan, reports))
+  @bulletin.post(id, Notice { ..@bulletin.notices[id], is_finished: true })
+  @holdings[id] = :nothing
   @ledger = proof_only(@ledger.with_holding(id, @holdings[id]))
 }
