@@ -33,6 +33,7 @@ pub spec fn Entry.is_sound(self, id: SliceId, nodes: NodeCount) -> Bool {
     :leaving(parcel) => parcel.slice.id == id
       and parcel.notice.handovers == @owners.size
       and parcel.notice.owner < nodes
+      and not parcel.notice.is_finished
       and not @is_kept_by(parcel.notice.owner)
   }
 }
@@ -46,8 +47,12 @@ pub spec fn Entry.agrees_with(self, trail: Trail) -> Bool {
   }
 }
 
-// A notice may be out of date, but it's never ahead of the facts.
-pub spec fn Entry.bears_out(self, notice: Notice) -> Bool { notice.handovers < @owners.size }
+// A notice may be out of date, but it's never ahead of the facts. One that calls a slice finished
+// names the computer that finished it, which is where the others ask for its page.
+pub spec fn Entry.bears_out(self, notice: Notice) -> Bool {
+  @owners.get(notice.handovers) == notice.owner
+    and if notice.is_finished { @is_finished() and @is_kept_by(notice.owner) }
+}
 
 // Says whether a computer may have this holding, notice and page of the slice.
 pub spec fn Entry.allows(
