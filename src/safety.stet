@@ -3,11 +3,12 @@
 import ./bulletin { NodeId }
 import ./cluster { Cluster }
 import ./history
+import ./library { Page }
 import ./node { Envelope }
 import ./outcome { Outcome }
 import ./plan { Address, SliceId }
-import ./slice { Batch, findings_about }
-import ./solver { Holding, Solver }
+import ./slice { Batch, Slice, findings_about }
+import ./solver { Holding, Parcel, Solver }
 
 // Each tick is claimed to be later than the one before, so it's later than all of them.
 pub proof fn time_goes_forward(first: Cluster, second: Cluster, third: Cluster) {
@@ -15,8 +16,30 @@ pub proof fn time_goes_forward(first: Cluster, second: Cluster, third: Cluster) 
   claim third.is_later_than(first)
 }
 
+// What a disk has of a slice, if it's in work there, or packed and not yet adopted.
+spec fn live_copy(cluster: Cluster, id: SliceId, node: NodeId) -> Slice? {
+  machine = cluster.machines.get(node) else return none
+  match machine.disk.holdings.get(id) {
+    some(:working(slice)) => slice
+    some(:leaving(parcel)) if is_awaited(cluster, parcel) => parcel.slice
+    else => none
+  }
+}
+
+// The computer that it's packed for exists, and won't refuse it.
+spec fn is_awaited(cluster: Cluster, parcel: Parcel) -> Bool {
+  cluster.machines.get(parcel.notice.owner) is some(taker)
+    and taker.disk.has_arrived(parcel) returns _
+    and not taker.disk.has_arrived(parcel)
+}
+
+spec fn has_results_of(page: Page, slice: Slice) -> Bool {
+  every at, cell in slice.cells.value { cell.outcome is none or page.value.get(at) == cell.outcome }
+}
+
 // Rule 3. A move that one computer has counted and saved stays counted, whichever has the slice
-// later. So by Cell.count's claims, no finding can count it again.
+// later. So by Cell.count's claims, no finding can count it again. A result that has been saved
+// is also the one on every copy of the finished page.
 pub proof fn no_move_is_counted_twice(
   earlier: Cluster,
   later: Cluster,
@@ -26,12 +49,11 @@ pub proof fn no_move_is_counted_twice(
 ) {
   require later.is_later_than(earlier), id < earlier.job.plan.slice_count()
   require one < earlier.machines.size, other < later.machines.size
-  claim if earlier.machines[one].disk.holdings[id] is :working(before) {
-    match later.machines[other].disk.holdings[id] {
-      :working(after) => after.follows(before)
-      :unstarted => false
-      :nothing | :leaving(_) => true
-    }
+  claim if live_copy(earlier, id, one) is some(before) {
+    disk = later.machines[other].disk
+    disk.holdings[id] is not :unstarted
+      and (if live_copy(later, id, other) is some(after) { after.follows(before) })
+      and if disk.library.pages[id] is some(page) { has_results_of(page, before) }
   }
 }
 
@@ -156,9 +178,7 @@ pub proof fn no_slice_is_lost(cluster: Cluster, id: SliceId) {
     match machine.disk.holdings[id] {
       :unstarted | :working(_) => true
       :nothing => machine.disk.library.has(id)
-      :leaving(parcel) => parcel.slice.id == id
-        and cluster.machines.get(parcel.notice.owner) is some(taker)
-        and not taker.disk.has_arrived(parcel)
+      :leaving(parcel) => parcel.slice.id == id and is_awaited(cluster, parcel)
     }
   }
 
