@@ -33,7 +33,8 @@ pub type Slice {
 
 pub fn Slice.start(plan: Plan, id: SliceId, library: Library) -> Slice {
   proved require library.is_ready_for(plan, plan.table_of(id))
-  claim result.id == id and result.round == 0 and result.has_just_announced(plan)
+  claim result.id == id and result.round == 0
+  claim result.has_just_announced(plan) and result.has_made_nothing_up(plan)
 
   cells = List.filled_by(plan.slice_size(id), offset => {
     first_cell(plan, library, plan.position_at(Address { slice: id, offset }))
@@ -142,7 +143,7 @@ pub fn Slice.report(self) -> Report? {
 pub fn Slice.begin_next_round(edit self, plan: Plan) {
   proved require @outbox.is_empty()
   claim @id == old @id and @round == old @round + 1 and identical(@cells, old @cells)
-  claim @has_just_announced(plan)
+  claim @has_just_announced(plan) and @has_made_nothing_up(plan)
 
   @round += 1
   @announce(plan)
@@ -193,16 +194,17 @@ pub spec fn Slice.has_queued(self, plan: Plan, decided: Address, reply: Outcome)
   }
 }
 
+pub spec fn Slice.has_made_nothing_up(self, plan: Plan) -> Bool {
+  every batch in @outbox {
+    every finding in batch.findings.value { @is_due(plan, batch.id.to, finding) }
+  }
+}
+
 // Queues a finding for each step into a position that's decided in as many plies as the round.
 fn Slice.announce(edit self, plan: Plan) {
   proved require @outbox.is_empty()
   claim @id == old @id and @round == old @round and identical(@cells, old @cells)
-  claim @has_just_announced(plan)
-
-  // No finding is made up.
-  claim every batch in @outbox {
-    every finding in batch.findings.value { @is_due(plan, batch.id.to, finding) }
-  }
+  claim @has_just_announced(plan) and @has_made_nothing_up(plan)
 
   var by_slice = Map<SliceId, List<Finding>>(), is_idle = true
   for offset, cell in @cells.value {
