@@ -56,6 +56,22 @@ test "the rules hold through longer games, with many faults of every kind" {
   expect min(cluster.crash_count, cluster.handover_count()) > 50
 }
 
+test "a crash can strike before the save, before the sending, or after both" {
+  var seen = Set<(Bool, Bool)>()
+  for seed in 0..100 {
+    var cluster = Cluster(Plan(4, 2, 1), Conditions { nodes: 2, seed, crashes: 99 })
+
+    // The computer boots in the first tick. In the second it starts its slice and sends its news.
+    for _ in 0..2 { cluster.tick() }
+    if cluster.machines[0].power is :on(_) { continue }
+    has_saved = cluster.machines[0].disk.holdings[0] is :working(_)
+    has_sent = cluster.network.in_flight.any((_, mail) => mail.any(envelope => envelope.from == 0))
+    seen.add((has_saved, has_sent))
+  }
+
+  expect seen == Set.of([(false, false), (true, false), (true, true)])
+}
+
 type Crowd = Int where 1 <= it <= 16
 type Ticks = Int where 0 <= it <= 400
 

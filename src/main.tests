@@ -81,6 +81,20 @@ test "a seed repeats a run, and another seed changes the run but not the tables"
   })
 }
 
+test "each option sets its own part of the simulation" with scenarios {
+  links = Links { loss: 20, repeats: 30, max_delay: 6 }
+  conditions = Conditions { nodes: 3, seed: 7, links, crashes: 8, handovers: 9 }
+  var cluster = Cluster(Plan(4, 2, 5), conditions)
+  while not cluster.is_done() { cluster.tick() }
+  expected = "{describe_run(cluster)}\n"
+
+  with_tool(() => {
+    job = "--size 4 --pieces 2 --slices 5 --nodes 3 --seed 7"
+    faults = "--loss 20 --repeats 30 --max-delay 6 --crashes 8 --handovers 9"
+    expect run_command("{job} {faults}").stderr == expected
+  })
+}
+
 test "--verbose tells of every start, finish, crash and handover once" with scenarios {
   with_tool(() => {
     options = "--size 4 --slices 3 --crashes 5 --handovers 30"

@@ -81,3 +81,14 @@ test "what arrives is what was sent, less the losses and plus the repeats" {
   expect arrived == sent - lost + repeated and network.in_flight.is_empty()
   expect sent == 1000 and 150 < lost < 250 and 190 < repeated < 290
 }
+
+test "messages overtake each other, and take every delay that's allowed and no other" {
+  (repeats, longest) = each((0, 3), (99, 60))
+  var network = Network(Links { repeats, max_delay: 3 }, random.new(1))
+  for from in 0..1000 {
+    network.send(Envelope { from, to: 0, message: :page_wanted(0) }, 0)
+  }
+
+  expect network.in_flight.keys().sorted() == List.filled_by(longest, tick => tick + 1)
+  expect not network.take_arrivals(1).map(envelope => envelope.from).is_sorted()
+}
