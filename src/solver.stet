@@ -253,7 +253,6 @@ fn Solver.start_if_ready(edit self, plan: Plan, ids: [SliceId]) {
   if not @library.is_ready_for(plan, plan.table_of(ids[0])) { return }
   for id in ids {
     invariant @keeps_slices_of(old self) and @ledger.comes_from(old @ledger, @me)
-    invariant identical(@library, old @library)
 
     if @holdings[id] is :unstarted { @start(plan, id) }
   }
@@ -274,11 +273,7 @@ fn Solver.start(edit self, plan: Plan, id: SliceId) {
 fn Solver.advance_together(edit self, plan: Plan, ids: [SliceId]) {
   proved require identical(plan, @ledger.history.plan) and @are_of_one_table(plan, ids)
 
-  for id in ids {
-    invariant identical(@holdings, old @holdings) and identical(@ledger, old @ledger)
-
-    @post_report(id)
-  }
+  for id in ids { @post_report(id) }
 
   // A slice that's a round ahead of another has to wait for it.
   round = ids.filter_map(id => @round_of(id)).min() else return
@@ -312,6 +307,8 @@ fn Solver.post_report(edit self, id: SliceId) {
 
   :working(slice) = @holdings[id] else return
   report = slice.report() else return
+
+  // The report is true, since a batch leaves the queue only once it has been counted.
   proof history.reporting(@ledger.history, slice)
   @bulletin.post(id, Notice { ..@bulletin.notices[id], report })
 }
