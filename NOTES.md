@@ -12,6 +12,17 @@
 - **Is a repeat "in flight"?** A network may deliver a copy of a message at any later time, and no
   node can know that none is left. So a finding stops being in flight once it has been counted and
   saved. Copies that arrive later change nothing.
+- **Do another table's findings hold up a draw?** Here they don't, as they can't change it. So 3v1
+  may declare its draws while 2v2 is still exchanging findings. The alternative is to solve one table
+  at a time, which gives the same results.
+- **May a handover be made to wait?** Here a slice can be passed on as soon as it arrives, so on a
+  very slow network it outruns the findings that are sent to it. With `--max-delay 10000` the default
+  job takes 30 times as long as with no handovers, and with `--crashes 0` too it's unfinished after
+  four minutes. The alternative is that an owner keeps a slice for at least a round, but then a club
+  can't have its computer back when it asks.
+- **Should a job that's too large be refused?** The spec sets no limit, so any options in range are
+  accepted. On 10 by 10, six pieces would need about 16 GB and eight about 2 TB, and a run that
+  exhausts memory ends with no tables. The alternative is a limit on positions, checked at the start.
 
 ## Rules that must always hold
 1. **The results are right.** A position wins if some move leaves the opponent lost, loses if every
@@ -19,8 +30,8 @@
 2. **The suggested move keeps the result,** and following the winning moves ends the game.
 3. **No move is counted twice.** Each move reduces its position's unresolved count at most once,
    across all owners, crashes and repeated messages.
-4. **No draw is declared early.** Draws are declared only when no finding remains queued or in
-   flight.
+4. **No draw is declared early.** A table's draws are declared only when no finding for it remains
+   queued or in flight.
 5. **No table is started early.** A table is started only after those reached by its captures are
    complete.
 6. **No slice is lost, or worked on by two computers.** It changes hands with its half-completed

@@ -28,11 +28,14 @@ Faults are on by default. The same options always give the same run, and only `-
 White is to move. Both sides move alike, so for Black to move, swap the colors. `plies` counts both
 players' moves to the end of the game: the winner takes the shortest way and the loser the longest.
 A count of the run's messages and faults goes to standard error. The exit code is 2 for a bad
-option, and 1 if the output couldn't be written.
+option, 1 if the output couldn't be written, and 141 if its reader stopped early, as `head` does.
 
 Everything is held in memory, at about 15 bytes a position. Five pieces take about 10 seconds on 8
-by 8 (6.6 million positions), and a little over two minutes and 1 GB on 10 by 10 (67 million). A run
-gets very slow if nearly everything fails, or if slices move on faster than messages can reach them.
+by 8 (6.6 million positions), and two to four minutes and 1 GB on 10 by 10 (67 million). A job that's
+too large for memory isn't refused. Every computer keeps track of every slice, so time and memory
+also grow with `--nodes` times `--slices`. The default job takes about a minute with 65,535 slices,
+or with 5,000 computers. A run gets very slow if nearly everything fails, or if slices move on faster
+than messages can reach them, so give `--handovers 0` with a `--max-delay` in the thousands.
 
 ## How the computers work
 
@@ -76,6 +79,8 @@ slices and rounds, and whichever losses, repeats, delays, crashes and handovers 
 - **No slice is lost, or worked on by two computers.** Some disk always has it: unstarted, in work,
   finished, or packed for a computer that won't refuse it.
 - Every acknowledgment and report is true, and all copies of a finished slice are the same.
+- A bulletin names as a slice's owner only a computer that has had it, and calls a slice finished
+  only if that computer has finished it.
 
 **Proved, of one computer:**
 - Given what each move leaves the opponent, a position is judged a win just if some move leaves the
@@ -111,3 +116,5 @@ and its number from code that's only tested.
   tick, a referee that doesn't use the ledger checks the disks and messages against the rules.
 - That larger jobs pass the check. The scripts in test/ solve four pieces on 8 by 8 and on 10 by 10,
   where games last up to 61 plies.
+- That each option and each kind of fault takes effect, and that a tiny job stays quick with 65,535
+  slices, with 10,000 computers, or with the longest delay and no handovers.
