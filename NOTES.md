@@ -1,20 +1,6 @@
 # Notes
 
 ## Open questions about the spec
-- **Which draughts?** The spec only has "pieces that step diagonally and capture by jumping", and
-  only captures lead from one table to another. So there's one kind of piece, which steps one square
-  in any diagonal direction. There are no forward-only men, no promotion and no flying kings, and
-  the tables aren't those of full international draughts.
-- **Must a player capture?** The spec doesn't say. As in the international game that Senegal plays,
-  capturing is compulsory, and the player has to take as many pieces as possible.
-- **What does a crash destroy?** Here it's a computer's memory, and its disk survives. A computer
-  that never came back would stall the work, since no other may take its slices unasked.
-- **Is a repeat "in flight"?** A network may deliver a copy of a message at any later time, and no
-  node can know that none is left. So a finding stops being in flight once it has been counted and
-  saved. Copies that arrive later change nothing.
-- **Do another table's findings hold up a draw?** Here they don't, as they can't change it. So 3v1
-  may declare its draws while 2v2 is still exchanging findings. The alternative is to solve one table
-  at a time, which gives the same results.
 - **May a handover be made to wait?** Here a slice can be passed on as soon as it arrives, so on a
   very slow network it outruns the findings that are sent to it. With `--max-delay 10000` the default
   job takes 30 times as long as with no handovers, and with `--crashes 0` too it's unfinished after
@@ -38,5 +24,10 @@
    counts.
 
 ## Other rules
+- There's one kind of piece, which steps one square along any diagonal, so there are no men or
+  flying kings. The longest capture is compulsory.
 - A jumped piece stays on the board until the move ends, and can't be jumped again.
 - There's no limit on a game's length. A draw means that neither side can force a win.
+- A crash destroys a computer's memory, and spares its disk.
+- A late copy of a finding that has been counted and saved isn't in flight. It changes nothing.
+- Only a table's own findings hold up its draws.

@@ -5,7 +5,7 @@ exchange findings, hand half-solved slices to each other, and recover from crash
 late and repeated messages. The command prints each position's result and a best move.
 
 Every piece steps one square along any diagonal and captures by jumping. The longest capture is
-compulsory, and a player who can't move has lost. NOTES.md says why these rules were chosen.
+compulsory, and a player who can't move has lost. NOTES.md has the finer points.
 
 ## Running it
 
