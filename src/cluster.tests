@@ -140,3 +140,30 @@ test "the rules hold, and the job finishes, with one fault or one size at an ext
 
   _ = run_refereed(Plan(4, 3, slices), tiniest_game, conditions)
 }
+
+type Lag = Int where 1 <= it <= 300
+
+// A round is a few journeys: a batch, its acknowledgment and a report. A handover at either end
+// adds a few more: the parcel, the news that it has arrived, and a wait to send the batch again.
+const max_journeys_a_round = 20
+
+test "a round takes only so many journeys, however slow they are and however often slices move" (
+  seed: Int,
+  nodes: Few,
+  slices: Crowd,
+  max_delay: Lag,
+  repeats: Percent,
+  handovers: Percent,
+) {
+  set_time_limit(120s)
+  links = Links { repeats, max_delay }
+  var cluster = Cluster(Plan(4, 2, slices), Conditions { nodes, seed, links, handovers })
+
+  // The longest game has three plies, so round 4 is the quiet one. News may also have to wait for
+  // its recipient's turn.
+  (rounds, journey) = (5, max_delay + nodes)
+  while not cluster.is_done() {
+    expect cluster.now < rounds * max_journeys_a_round * journey
+    cluster.tick()
+  }
+}

@@ -1,10 +1,11 @@
 // Watches a simulation from outside, where it sees every disk and every message at once, as no
 // computer can. After each tick it checks the rules in NOTES.md that are about the run.
 import ./board { Position }
+import ./bulletin { Notice }
 import ./cluster { Cluster }
 import ./expected { model_outcomes, position_of }
 import ./model { Grid }
-import ./outcome { Outcome }
+import ./outcome { Outcome, Plies }
 import ./plan { Address, Plan, SliceId, Table }
 import ./slice { Batch, Slice }
 
@@ -20,8 +21,13 @@ pub fn Truth.new(size: Int, pieces: Int) -> Truth {
   Truth { outcomes: model_outcomes(size, pieces), successors }
 }
 
-// The latest saved state of each slice that has started, whoever had it.
-pub type Referee { latest: Map<SliceId, Slice> = Map() }
+pub type Referee {
+  // The latest saved state of each slice that has started, whoever had it.
+  latest: Map<SliceId, Slice> = Map(),
+
+  // The handover, if any, that a slice has had in each of its rounds.
+  handovers: Map<(SliceId, Plies), Notice> = Map(),
+}
 
 pub fn Referee.new() -> Referee { Referee {} }
 
@@ -40,6 +46,19 @@ pub fn Referee.watch(edit self, cluster: Cluster, truth: Truth) {
   for table in plan.tables {
     if slices_of(plan, table).any(id => is_finished(cluster, id)) {
       @expect_no_finding_left(cluster, table)
+    }
+  }
+
+  @expect_one_handover_a_round(cluster)
+}
+
+// A parcel is saved before it's sent, so each handover is on a disk for at least a tick.
+fn Referee.expect_one_handover_a_round(edit self, cluster: Cluster) {
+  for machine in cluster.machines {
+    for holding in machine.disk.holdings {
+      :leaving(parcel) = holding else continue
+      first = @handovers.get_or_insert((parcel.slice.id, parcel.slice.round), parcel.notice)
+      expect parcel.notice == first
     }
   }
 }
