@@ -1,11 +1,6 @@
 # Notes
 
 ## Open questions about the spec
-- **May a handover be made to wait?** Here a slice can be passed on as soon as it arrives, so on a
-  very slow network it outruns the findings that are sent to it. With `--max-delay 10000` the default
-  job takes 30 times as long as with no handovers, and with `--crashes 0` too it's unfinished after
-  four minutes. The alternative is that an owner keeps a slice for at least a round, but then a club
-  can't have its computer back when it asks.
 - **Should a job that's too large be refused?** The spec sets no limit, so any options in range are
   accepted. On 10 by 10, six pieces would need about 16 GB and eight about 2 TB, and a run that
   exhausts memory ends with no tables. The alternative is a limit on positions, checked at the start.
@@ -22,6 +17,7 @@
    complete.
 6. **No slice is lost, or worked on by two computers.** It changes hands with its half-completed
    counts.
+7. **No slice changes hands twice in one round,** whatever crashes and repeated messages there are.
 
 ## Other rules
 - There's one kind of piece, which steps one square along any diagonal, so there are no men or
@@ -31,3 +27,6 @@
 - A crash destroys a computer's memory, and spares its disk.
 - A late copy of a finding that has been counted and saved isn't in flight. It changes nothing.
 - Only a table's own findings hold up its draws.
+- A computer that's asked to hand a slice over picks among those in work that haven't changed hands
+  in their present round. If there's none, it hands nothing over in that tick.
+- A slice may leave in the middle of a round, with its queued findings.

@@ -34,8 +34,7 @@ Everything is held in memory, at about 15 bytes a position. Five pieces take abo
 by 8 (6.6 million positions), and two to four minutes and 1 GB on 10 by 10 (67 million). A job that's
 too large for memory isn't refused. Every computer keeps track of every slice, so time and memory
 also grow with `--nodes` times `--slices`. The default job takes about a minute with 65,535 slices,
-or with 5,000 computers. A run gets very slow if nearly everything fails, or if slices move on faster
-than messages can reach them, so give `--handovers 0` with a `--max-delay` in the thousands.
+or with 5,000 computers. A run gets very slow if nearly everything fails.
 
 ## How the computers work
 
@@ -51,7 +50,8 @@ is in charge. Each passes on a bulletin of the latest that it has heard about ev
   begins when every slice has reported. If all report that they had nothing to tell, then or later,
   what's undecided is drawn.
 - **Handovers.** The old owner stops, and sends the slice with its counts and queued findings until
-  the bulletin shows that it arrived. Handovers are numbered, so an old copy is refused.
+  the bulletin shows that it arrived. Handovers are numbered, so an old copy is refused. A slice
+  changes hands at most once in each of its rounds, so the findings that are sent to it catch up.
 - **Crashes.** A computer saves before it sends anything, and restarts from what it saved.
 
 | In src/ | What it has |
@@ -117,4 +117,6 @@ and its number from code that's only tested.
 - That larger jobs pass the check. The scripts in test/ solve four pieces on 8 by 8 and on 10 by 10,
   where games last up to 61 plies.
 - That each option and each kind of fault takes effect, and that a tiny job stays quick with 65,535
-  slices, with 10,000 computers, or with the longest delay and no handovers.
+  slices, with 10,000 computers, or with the longest delay.
+- That handovers don't hold a job up. With no losses or crashes, a small job's ticks stay within a
+  fixed multiple of the delay, however often computers are asked to hand slices over.

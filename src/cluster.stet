@@ -166,14 +166,15 @@ fn receive_all(edit node: Node, inbox: [Envelope]) {
   }
 }
 
-// The club wants some of its computer back, and picks a slice and another club to take it.
+// The club wants some of its computer back, and picks a slice that's free to go and another club to
+// take it.
 fn hand_over_any(edit node: Node, nodes: NodeCount, edit rng: random.Rng) {
   proved require nodes == node.solver.ledger.nodes
   claim node.solver.me == old node.solver.me
     and node.solver.ledger.comes_from(old node.solver.ledger, node.solver.me)
 
   if nodes == 1 { return }
-  slice = rng.choice(node.solver.slices_in_work()) else return
+  slice = rng.choice(node.solver.slices_free_to_go()) else return
   node.hand_over(slice, (node.solver.me + rng.between(1, nodes - 1)) % nodes)
 }
 

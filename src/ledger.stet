@@ -150,8 +150,9 @@ pub spec fn Ledger.with_holding(self, id: SliceId, holding: Holding) -> Ledger {
   entry = @entries.get(id) else return self
   history = match holding {
     :working(slice) => @history.with_slice(slice)
+    :leaving(parcel) => @history.with_slice(parcel.slice)
     :nothing => @history.with_draws(id)
-    :unstarted | :leaving(_) => @history
+    :unstarted => @history
   }
 
   Ledger { ..self, entries: @entries.with_item_at(id, Entry { ..entry, holding }), history }

@@ -111,7 +111,7 @@ pub fn Node.work(edit self, job: Job) {
 }
 
 pub fn Node.hand_over(edit self, slice: SliceId, to: NodeId) {
-  proved require to < @solver.ledger.nodes
+  proved require to < @solver.ledger.nodes and @solver.may_hand_over(slice)
 
   @solver.hand_over(slice, to)
 }

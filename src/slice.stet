@@ -20,6 +20,9 @@ pub type Slice {
   pub readonly round: Plies = 0,
   pub readonly is_idle: Bool = false,
 
+  // A slice changes hands at most once in a round, or it could outrun the findings sent to it.
+  pub readonly is_free_to_go: Bool = true,
+
   // This round's batches that haven't been acknowledged.
   pub readonly outbox: List<Batch> = [],
 }
@@ -33,7 +36,7 @@ pub type Slice {
 
 pub fn Slice.start(plan: Plan, id: SliceId, library: Library) -> Slice {
   proved require library.is_ready_for(plan, plan.table_of(id))
-  claim result.id == id and result.round == 0
+  claim result.id == id and result.round == 0 and result.is_free_to_go
   claim result.has_just_announced(plan) and result.has_made_nothing_up(plan)
 
   cells = List.filled_by(plan.slice_size(id), offset => {
@@ -101,6 +104,7 @@ pub spec fn Slice.has_only_counted(self, findings: [Finding], earlier: Slice) ->
     and (@cells.value == earlier.cells.value or not has_counted(earlier.cells.value, findings))
     and @round == earlier.round
     and @is_idle == earlier.is_idle
+    and @is_free_to_go == earlier.is_free_to_go
     and identical(@outbox, earlier.outbox)
 }
 
@@ -127,9 +131,23 @@ pub spec fn Slice.has_only_dropped(self, batch: BatchId, earlier: Slice) -> Bool
   @id == earlier.id
     and @round == earlier.round
     and @is_idle == earlier.is_idle
+    and @is_free_to_go == earlier.is_free_to_go
     and identical(@cells, earlier.cells)
     and (every queued in @outbox { earlier.outbox.has(queued) and queued.id != batch })
     and every queued in earlier.outbox { queued.id == batch or @outbox.has(queued) }
+}
+
+// The copy to send to a new owner, who has to keep it for the rest of the round.
+pub fn Slice.packed(self) -> Slice {
+  proved require @is_free_to_go
+  claim result.is_packed_from(self)
+
+  Slice { ..self, is_free_to_go: false }
+}
+
+// This round's handover has been used, and nothing else has changed.
+pub spec fn Slice.is_packed_from(self, earlier: Slice) -> Bool {
+  earlier.is_free_to_go and identical(self, Slice { ..earlier, is_free_to_go: false })
 }
 
 // There's nothing to report until every finding of the round is acknowledged.
@@ -143,9 +161,10 @@ pub fn Slice.report(self) -> Report? {
 pub fn Slice.begin_next_round(edit self, plan: Plan) {
   proved require @outbox.is_empty()
   claim @id == old @id and @round == old @round + 1 and identical(@cells, old @cells)
-  claim @has_just_announced(plan) and @has_made_nothing_up(plan)
+  claim @has_just_announced(plan) and @has_made_nothing_up(plan) and @is_free_to_go
 
   @round += 1
+  @is_free_to_go = true
   @announce(plan)
 }
 

@@ -148,17 +148,19 @@ pub fn Solver.hear(edit self, gossip: Bulletin) {
 // There's no calling a handover off, since a silent receiver may already have the slice.
 pub fn Solver.hand_over(edit self, id: SliceId, to: NodeId) {
   require to != @me
-  proved require to < @ledger.nodes
+  proved require to < @ledger.nodes and @may_hand_over(id)
   claim @holdings[id] is :leaving(parcel)
     and old @holdings[id] is :working(held)
-    and identical(parcel.slice, held)
+    and parcel.slice.is_packed_from(held)
     and parcel.notice.owner == to
     and parcel.notice.handovers == @bulletin.notices[id].handovers + 1
 
   :working(slice) = @holdings[id] else panic("the slice isn't being worked on here")
   current = @bulletin.notices[id]
   notice = Notice { ..current, owner: to, handovers: current.handovers + 1 }
-  @holdings[id] = :leaving(Parcel { slice: copy slice, notice })
+  parcel = Parcel { slice: slice.packed(), notice }
+  proof history.packing(@ledger.history, slice, parcel.slice)
+  @holdings[id] = :leaving(parcel)
   @ledger = proof_only(@ledger.with_holding(id, @holdings[id]))
 }
 
@@ -183,8 +185,16 @@ pub fn Solver.has_arrived(self, parcel: Parcel) -> Bool {
   @bulletin.notices[parcel.slice.id].handovers >= parcel.notice.handovers
 }
 
-pub fn Solver.slices_in_work(self) -> List<SliceId> {
-  @holdings.filter_map(holding => if holding is :working(slice) { slice.id } else { none })
+pub spec fn Solver.may_hand_over(self, id: SliceId) -> Bool {
+  @holdings.get(id) is some(:working(slice)) and slice.is_free_to_go
+}
+
+pub fn Solver.slices_free_to_go(self) -> List<SliceId> {
+  claim every id: SliceId { result.has(id) == @may_hand_over(id) }
+
+  @holdings.filter_map(holding => {
+    if holding is :working(slice) and slice.is_free_to_go { slice.id } else { none }
+  })
 }
 
 pub fn Solver.shelve(edit self, slice: SliceId, page: Page) {

@@ -38,9 +38,10 @@ test "a slice moves with its half-completed counts, and its new owner finishes i
     giver.work(plan)
   }
 
-  before = giver.holdings[0]
+  :working(before) = copy giver.holdings[0] else panic("the slice isn't in work")
   taker.adopt(parcel_from(edit giver, 1))
-  expect taker.holdings[0] == before
+  expect taker.holdings[0] == :working(before.packed())
+  expect taker.holdings[0] is :working(after) and after.cells == before.cells
 
   // The giver does no more, and keeps its copy until it hears that the slice has arrived.
   for _ in 0..20 { giver.work(plan) }
@@ -65,8 +66,25 @@ test "a repeated parcel is refused, wherever the slice has gone since" {
 
   // It comes back before the first computer has heard that it arrived.
   first.adopt(parcel_from(edit second, 0))
-  expect first.holdings[0] == worked_on
+  expect worked_on is :working(slice) and first.holdings[0] == :working(slice.packed())
   second.hear(first.bulletin)
   second.adopt(outward)
   expect second.holdings[0] is :nothing
+}
+
+test "a slice that has changed hands is free to go again only in its next round" {
+  plan = Plan(4, 2, 1)
+  var giver = Solver(plan, 0, 2), taker = Solver(plan, 1, 2)
+  giver.work(plan)
+  expect giver.slices_free_to_go() == [0]
+  parcel = parcel_from(edit giver, 1)
+  taker.adopt(parcel)
+  expect giver.slices_free_to_go().is_empty() and taker.slices_free_to_go().is_empty()
+
+  taker.work(plan)
+  expect taker.holdings[0] is :working(slice) and slice.round == parcel.slice.round + 1
+
+  // A repeat of the last round's parcel doesn't use up this round's handover.
+  taker.adopt(parcel)
+  expect taker.slices_free_to_go() == [0]
 }

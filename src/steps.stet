@@ -155,6 +155,14 @@ pub proof fn acknowledging(history: History, before: Slice, after: Slice, batch:
   change_one(history, history.with_slice(after), before.id)
 }
 
+pub proof fn packing(history: History, before: Slice, after: Slice) {
+  require history.is_sound(), history.has_latest(before), after.is_packed_from(before)
+  claim history.leads_to(history.with_slice(after))
+
+  trail_is_sound(history, before.id)
+  change_one(history, history.with_slice(after), before.id)
+}
+
 pub proof fn reporting(history: History, slice: Slice) {
   require history.is_sound(), history.has_latest(slice), slice.outbox.is_empty()
   claim history.bears_out(slice.id, Report { round: slice.round, is_idle: slice.is_idle })

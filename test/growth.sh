@@ -15,6 +15,7 @@ try() {
 
 calm='--loss 0 --crashes 0 --handovers 0 --max-delay 1'
 try --max-delay 65535 --handovers 0
+try --max-delay 65535 --handovers 99
 try --nodes 10000 --slices 1 $calm
 try --slices 65535 --nodes 2 --verbose $calm
 try --slices 65535 --nodes 1
