@@ -114,6 +114,7 @@ and its number from code that's only tested.
 - That a run finishes, and with the model's tables. Simulations have up to 40 computers, up to 60
   slices a table, and spells in which each fault strikes up to 99 percent of the time. After each
   tick, a referee that doesn't use the ledger checks the disks and messages against the rules.
+- That slices do leave in the middle of a round, with half-completed counts and queued findings.
 - That larger jobs pass the check. The scripts in test/ solve four pieces on 8 by 8 and on 10 by 10,
   where games last up to 61 plies.
 - That each option and each kind of fault takes effect, and that a tiny job stays quick with 65,535

@@ -50,10 +50,13 @@ test "the rules hold through longer games, with many faults of every kind" {
   set_time_limit(120s)
   links = Links { loss: 20, repeats: 50, max_delay: 4 }
   conditions = Conditions { nodes: 3, seed: each(1..=3), links, crashes: 4, handovers: 10 }
-  cluster = run_refereed(Plan(6, 3, 5), Truth(6, 3), conditions)
+  (plan, truth) = (Plan(6, 3, 5), Truth(6, 3))
+  var cluster = Cluster(plan, conditions), referee = Referee()
+  finish(edit cluster, edit referee, truth)
   traffic = cluster.network.traffic
   expect min(traffic.lost, traffic.repeated) > 500
   expect min(cluster.crash_count, cluster.handover_count()) > 50
+  expect referee.mid_round_handovers(plan, truth) > 50
 }
 
 test "a computer hands over one of the slices that are free to go, and nothing if none is" {

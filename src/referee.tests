@@ -1,13 +1,13 @@
 // Watches a simulation from outside, where it sees every disk and every message at once, as no
 // computer can. After each tick it checks the rules in NOTES.md that are about the run.
 import ./board { Position }
-import ./bulletin { Notice }
 import ./cluster { Cluster }
 import ./expected { model_outcomes, position_of }
 import ./model { Grid }
 import ./outcome { Outcome, Plies }
 import ./plan { Address, Plan, SliceId, Table }
 import ./slice { Batch, Slice }
+import ./solver { Parcel }
 
 // What the model says about a game.
 pub data Truth { outcomes: Map<Position, Outcome>, successors: Map<Position, List<Position>> }
@@ -26,7 +26,7 @@ pub type Referee {
   latest: Map<SliceId, Slice> = Map(),
 
   // The handover, if any, that a slice has had in each of its rounds.
-  handovers: Map<(SliceId, Plies), Notice> = Map(),
+  handovers: Map<(SliceId, Plies), Parcel> = Map(),
 }
 
 pub fn Referee.new() -> Referee { Referee {} }
@@ -57,10 +57,25 @@ fn Referee.expect_one_handover_a_round(edit self, cluster: Cluster) {
   for machine in cluster.machines {
     for holding in machine.disk.holdings {
       :leaving(parcel) = holding else continue
-      first = @handovers.get_or_insert((parcel.slice.id, parcel.slice.round), parcel.notice)
-      expect parcel.notice == first
+      first = @handovers.get_or_insert((parcel.slice.id, parcel.slice.round), parcel)
+      expect parcel.notice == first.notice
     }
   }
+}
+
+// How many times a slice has left with both half-completed counts and queued findings.
+pub fn Referee.mid_round_handovers(self, plan: Plan, truth: Truth) -> Int {
+  @handovers.count((_, parcel) => {
+    not parcel.slice.outbox.is_empty() and is_half_counted(plan, truth, parcel.slice)
+  })
+}
+
+fn is_half_counted(plan: Plan, truth: Truth, slice: Slice) -> Bool {
+  positions = positions_in(plan, slice)
+  positions.size.any_below(offset => {
+    cell = slice.cells.value[offset]
+    cell.outcome is none and 0 < cell.unresolved_count() < truth.successors[positions[offset]].size
+  })
 }
 
 fn slices_of(plan: Plan, table: Table) -> List<SliceId> {
