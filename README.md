@@ -78,6 +78,8 @@ slices and rounds, and whichever losses, repeats, delays, crashes and handovers 
   smaller table that it can reach is finished and on some disk.
 - **No slice is lost, or worked on by two computers.** Some disk always has it: unstarted, in work,
   finished, or packed for a computer that won't refuse it.
+- **No slice changes hands twice in one round.** Any two handovers of a slice in the same round,
+  whenever and on whichever disks they're seen, are one and the same.
 - Every acknowledgment and report is true, and all copies of a finished slice are the same.
 - A bulletin names as a slice's owner only a computer that has had it, and calls a slice finished
   only if that computer has finished it.
@@ -94,6 +96,8 @@ slices and rounds, and whichever losses, repeats, delays, crashes and handovers 
 - A batch is acknowledged just if its slice is worked on where it arrives, and only once it's counted.
 - A slice is packed and adopted with its counts unchanged, and a repeated parcel is refused. A
   computer lets a slice go only when it has the finished page, or has heard that the slice arrived.
+- A slice is free to go when it starts and when it begins a round, and stays so until it's packed.
+  Just those that are free to go are offered for a handover. Picking one of them is only tested.
 - A slice starts only when its own computer has all the smaller tables that it can reach.
 
 **Where the proofs stop.** They're about this simulation, in which a save is whole or doesn't happen,

@@ -7,6 +7,7 @@ import ./outcome { Outcome, Plies }
 import ./plan { Address, Plan, SliceId }
 import ./rounds { Report, is_quiet }
 import ./slice { Batch, BatchId, Finding, Slice, findings_about, has_counted }
+import ./solver { Parcel }
 
 pub spec data Trail {
   // The slice as it stands, or as it stood when its draws were declared.
@@ -14,6 +15,9 @@ pub spec data Trail {
 
   // The slice as it began each round, with all that it had to announce still queued.
   rounds: List<Slice> = [],
+
+  // Every parcel that it has been packed in.
+  parcels: List<Parcel> = [],
   is_finished: Bool = false,
 }
 
@@ -21,11 +25,12 @@ pub spec data Trail {
 pub spec fn Trail.follows(self, earlier: Trail) -> Bool {
   if earlier.is_finished { return identical(self, earlier) }
   earlier.rounds.is_prefix_of(@rounds)
+    and earlier.parcels.is_prefix_of(@parcels)
     and if earlier.latest is some(before) { @latest is some(after) and after.follows(before) }
 }
 
 pub spec fn Trail.is_sound(self, plan: Plan, id: Int) -> Bool {
-  slice = @latest else return @rounds.is_empty()
+  slice = @latest else return @rounds.is_empty() and @parcels.is_empty()
   slice.id == id
     and @rounds.size == slice.round + 1
     and (every round, begun in @rounds {
@@ -34,6 +39,16 @@ pub spec fn Trail.is_sound(self, plan: Plan, id: Int) -> Bool {
     and slice.is_idle == @rounds[slice.round].is_idle
     and (every batch in slice.outbox { @rounds[slice.round].outbox.has(batch) })
     and @missed_no_round(slice)
+    and @has_one_parcel_a_round(slice)
+}
+
+// No two parcels are from the same round, and a slice that's free to go has none from this one.
+pub spec fn Trail.has_one_parcel_a_round(self, slice: Slice) -> Bool {
+  every one in @parcels {
+    one.slice.round <= slice.round
+      and (one.slice.round < slice.round or not slice.is_free_to_go)
+      and every other in @parcels { one.slice.round != other.slice.round or one == other }
+  }
 }
 
 // Each result was there by the round for announcing it, if that round has begun.
@@ -212,6 +227,12 @@ pub spec fn History.with_slice(self, slice: Slice) -> History {
     ..self,
     trails: @trails.with_item_at(slice.id, Trail { ..trail, latest: slice, rounds }),
   }
+}
+
+pub spec fn History.with_parcel(self, parcel: Parcel) -> History {
+  trail = @trails.get(parcel.slice.id) else return self
+  packed = Trail { ..trail, latest: parcel.slice, parcels: trail.parcels + [parcel] }
+  History { ..self, trails: @trails.with_item_at(parcel.slice.id, packed) }
 }
 
 pub spec fn History.with_draws(self, id: SliceId) -> History {

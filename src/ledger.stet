@@ -43,7 +43,8 @@ pub spec fn Entry.agrees_with(self, trail: Trail) -> Bool {
     :nothing => trail.latest is not none
     :unstarted => trail.latest is none
     :working(slice) => trail.latest is some(latest) and identical(latest, slice)
-    :leaving(parcel) => trail.latest is some(latest) and identical(latest, parcel.slice)
+    :leaving(parcel) =>
+      trail.latest is some(latest) and identical(latest, parcel.slice) and trail.parcels.has(parcel)
   }
 }
 
@@ -150,7 +151,7 @@ pub spec fn Ledger.with_holding(self, id: SliceId, holding: Holding) -> Ledger {
   entry = @entries.get(id) else return self
   history = match holding {
     :working(slice) => @history.with_slice(slice)
-    :leaving(parcel) => @history.with_slice(parcel.slice)
+    :leaving(parcel) => @history.with_parcel(parcel)
     :nothing => @history.with_draws(id)
     :unstarted => @history
   }

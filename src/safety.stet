@@ -185,3 +185,33 @@ pub proof fn no_slice_is_lost(cluster: Cluster, id: SliceId) {
   owners = cluster.ledger.entries[id].owners
   prove cluster.ledger.entries[id].is_kept_by(cluster.machines[owners[owners.size - 1]].disk.me)
 }
+
+// A slice changes hands only by a parcel that's saved on this disk, and that its taker awaits.
+spec fn is_handing_over(cluster: Cluster, node: NodeId, parcel: Parcel) -> Bool {
+  cluster.machines.get(node) is some(machine)
+    and machine.disk.holdings.get(parcel.slice.id) is some(:leaving(saved))
+    and identical(saved, parcel)
+    and is_awaited(cluster, parcel)
+}
+
+// Rule 7. Whenever a slice is seen changing hands in some round, it's the same handover: the same
+// parcel, with the same number, for the same computer.
+pub proof fn no_slice_changes_hands_twice_in_a_round(
+  earlier: Cluster,
+  later: Cluster,
+  one: NodeId,
+  other: NodeId,
+  first: Parcel,
+  second: Parcel,
+) {
+  require later.is_later_than(earlier)
+  require is_handing_over(earlier, one, first), is_handing_over(later, other, second)
+  require first.slice.id == second.slice.id, first.slice.round == second.slice.round
+  claim first == second
+
+  prove earlier.ledger.history.trails[first.slice.id].parcels.has(first)
+  prove later.ledger.history.trails[first.slice.id].parcels.has(first)
+  prove later.ledger.history.trails[first.slice.id].parcels.has(second)
+
+  history.trail_is_sound(later.ledger.history, first.slice.id)
+}

@@ -159,7 +159,7 @@ pub fn Solver.hand_over(edit self, id: SliceId, to: NodeId) {
   current = @bulletin.notices[id]
   notice = Notice { ..current, owner: to, handovers: current.handovers + 1 }
   parcel = Parcel { slice: slice.packed(), notice }
-  proof history.packing(@ledger.history, slice, parcel.slice)
+  proof history.packing(@ledger.history, slice, parcel)
   @holdings[id] = :leaving(parcel)
   @ledger = proof_only(@ledger.with_holding(id, @holdings[id]))
 }

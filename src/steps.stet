@@ -155,12 +155,12 @@ pub proof fn acknowledging(history: History, before: Slice, after: Slice, batch:
   change_one(history, history.with_slice(after), before.id)
 }
 
-pub proof fn packing(history: History, before: Slice, after: Slice) {
-  require history.is_sound(), history.has_latest(before), after.is_packed_from(before)
-  claim history.leads_to(history.with_slice(after))
+pub proof fn packing(history: History, slice: Slice, parcel: Parcel) {
+  require history.is_sound(), history.has_latest(slice), parcel.slice.is_packed_from(slice)
+  claim history.leads_to(history.with_parcel(parcel))
 
-  trail_is_sound(history, before.id)
-  change_one(history, history.with_slice(after), before.id)
+  trail_is_sound(history, slice.id)
+  change_one(history, history.with_parcel(parcel), slice.id)
 }
 
 pub proof fn reporting(history: History, slice: Slice) {
