@@ -134,3 +134,22 @@ test "a number that's out of range is refused" with scenarios {
     expect run.exit_code == 2 and run.stdout == "" and run.stderr.contains(option.cut(' ').0)
   })
 }
+
+fn expect_refused(options: Str, mentions: [Str]) {
+  run = run_command(options)
+  expect run.exit_code == 2 and run.stdout == "" and run.stderr.lines().size == 1
+  words = run.stderr.words().map(word => word.trim_chars(ascii_set(",.;:()")))
+  for mention in mentions { expect words.has(mention) }
+}
+
+test "a job with too many positions is refused" with scenarios {
+  with_tool(() => {
+    expect_refused("--size 10 --pieces 8", ["150,004,741,950", "100,000,000", "--max-positions"])
+  })
+}
+
+test "a job with too many slices to keep track of is refused" with scenarios {
+  with_tool(() => {
+    expect_refused("--nodes 8 --slices 62501", ["1,000,016", "1,000,000", "--nodes", "--slices"])
+  })
+}
