@@ -9,6 +9,16 @@ import ./listing
 import ./network { Delay, Links, Percent }
 import ./plan { PieceCount, Plan, SliceCount }
 
+type PositionLimit = Int where it >= 1
+
+// A job that's over a limit does no work, as its computers are never made.
+claim before Cluster.new(plan, conditions) {
+  conditions.nodes * plan.slices_per_table * plan.tables.size <= 1_000_000
+    and any cli.read<Options>(_, _, _, _, _) returned options {
+      plan.position_count() <= options.max_positions
+    }
+}
+
 // Solves draughts endgames on simulated computers, and prints each position's result and best move.
 data Options {
   size: BoardSize = 6,     // the squares along each side of the board
@@ -23,6 +33,9 @@ data Options {
   handovers: Percent = 2,  // the percentage in which it hands a slice to another
   summary: Bool,           // print a line for each table, and not for each position
   verbose: Bool,           // tell of each start, crash and handover on standard error
+
+  // refuse a job that has more positions than this
+  max_positions: PositionLimit = 100_000_000,
 }
 
 Options is cli.Cli { verbose as "-v --verbose" }

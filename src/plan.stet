@@ -79,6 +79,8 @@ pub fn Plan.table_size(self, table: Table) -> Size {
   @placements(table) * if table.stronger == table.weaker { 1 } else { 2 }
 }
 
+pub fn Plan.position_count(self) -> Size { @tables.sum(table => @table_size(table)) }
+
 // Positions are dealt to a table's slices in turn, like cards, which evens out the work.
 pub fn Plan.slice_size(self, slice: SliceId) -> Size {
   (@table_size(@table_of(slice)) - slice % @slices_per_table).ceil_div(@slices_per_table)

@@ -20,7 +20,7 @@ test "the slices hold every position exactly once" {
   }
 
   setups = Grid(size).setups(pieces)
-  expect listed.size == setups.size
+  expect listed.size == setups.size and plan.position_count() == setups.size
   expect Set.of(listed) == Set.of(setups.map(position_of))
 }
 
