@@ -1,9 +1,11 @@
 # Notes
 
 ## Open questions about the spec
-- **Should a job that's too large be refused?** The spec sets no limit, so any options in range are
-  accepted. On 10 by 10, six pieces would need about 16 GB and eight about 2 TB, and a run that
-  exhausts memory ends with no tables. The alternative is a limit on positions, checked at the start.
+- **Should `--max-delay` count toward a limit?** Neither limit counts the messages on the network, and
+  each computer sends a whole bulletin in every tick. So a job within both can still fill memory:
+  `--size 4 --pieces 2 --nodes 1000 --slices 1000` takes 0.4 GB, but 1.9 GB with `--max-delay 50`, and
+  more as the delay grows. Such a job is accepted. The alternatives are a third limit, or to send
+  bulletins less often on a slow network.
 
 ## Rules that must always hold
 1. **The results are right.** A position wins if some move leaves the opponent lost, loses if every
@@ -18,6 +20,8 @@
 6. **No slice is lost, or worked on by two computers.** It changes hands with its half-completed
    counts.
 7. **No slice changes hands twice in one round,** whatever crashes and repeated messages there are.
+8. **A job that's over a limit does no work.** Every other job is run, and the limits make no
+   difference to its tables. README.md gives both limits.
 
 ## Other rules
 - There's one kind of piece, which steps one square along any diagonal, so there are no men or

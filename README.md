@@ -28,13 +28,23 @@ Faults are on by default. The same options always give the same run, and only `-
 White is to move. Both sides move alike, so for Black to move, swap the colors. `plies` counts both
 players' moves to the end of the game: the winner takes the shortest way and the loser the longest.
 A count of the run's messages and faults goes to standard error. The exit code is 2 for a bad
-option, 1 if the output couldn't be written, and 141 if its reader stopped early, as `head` does.
+option or a job that's too large, 1 if the output couldn't be written, and 141 if its reader stopped
+early, as `head` does.
 
-Everything is held in memory, at about 15 bytes a position. Five pieces take about 10 seconds on 8
-by 8 (6.6 million positions), and two to four minutes and 1 GB on 10 by 10 (67 million). A job that's
-too large for memory isn't refused. Every computer keeps track of every slice, so time and memory
-also grow with `--nodes` times `--slices`. The default job takes about a minute with 65,535 slices,
-or with 5,000 computers. A run gets very slow if nearly everything fails.
+Everything is held in memory, so a job that's over either of two limits is refused at once, with one
+line on standard error. A job exactly at a limit runs, and one that's over both is refused for its
+positions.
+
+- **Positions: `--max-positions`, which is 100,000,000 by default.** A job's positions are the total
+  of the `positions` column of `--summary`, and each takes about 15 bytes. Five pieces take about 10
+  seconds on 8 by 8 (6.6 million positions), and two to four minutes and 1 GB on 10 by 10 (67
+  million). Six on 10 by 10 need `--max-positions 1052130450`, and about 16 GB.
+- **Slices to keep track of: 1,000,000.** Every computer keeps track of every slice, so this is
+  `--nodes` times `--slices` times the number of tables. The default job is at the limit with
+  `--nodes 8 --slices 62500`, and then takes about 45 seconds and 0.5 GB.
+
+The messages on the network take memory too, which grows with `--max-delay` and has no limit. A run
+gets very slow if nearly everything fails.
 
 ## How the computers work
 
@@ -100,6 +110,10 @@ slices and rounds, and whichever losses, repeats, delays, crashes and handovers 
   Just those that are free to go are offered for a handover. Picking one of them is only tested.
 - A slice starts only when its own computer has all the smaller tables that it can reach.
 
+**Proved, of the command:**
+- **A job that's over a limit does no work.** Its computers are never made. The check of the limits
+  refuses no other job.
+
 **Where the proofs stop.** They're about this simulation, in which a save is whole or doesn't happen,
 a disk survives a crash, and a message isn't forged or damaged. They say that nothing bad happens, so
 they'd also hold of a run that stalled or panicked. They take a position's moves, its predecessors
@@ -119,6 +133,7 @@ and its number from code that's only tested.
   slices a table, and spells in which each fault strikes up to 99 percent of the time. After each
   tick, a referee that doesn't use the ledger checks the disks and messages against the rules.
 - That slices do leave in the middle of a round, with half-completed counts and queued findings.
+- The count of a job's positions, and a refusal's line and exit code.
 - That larger jobs pass the check. The scripts in test/ solve four pieces on 8 by 8 and on 10 by 10,
   where games last up to 61 plies.
 - That each option and each kind of fault takes effect, and that a tiny job stays quick with 65,535

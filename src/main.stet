@@ -1,6 +1,7 @@
 // Runs the simulated computers until each has every table, and then prints the first one's copy.
 import cli
 import io
+import system
 import ./board { BoardSize }
 import ./bulletin { NodeCount }
 import ./cluster { Cluster, Conditions }
@@ -8,6 +9,9 @@ import ./events
 import ./listing
 import ./network { Delay, Links, Percent }
 import ./plan { PieceCount, Plan, SliceCount }
+
+// Every computer keeps track of every slice. This limits the total, over all the computers.
+const max_tracked_slices = 1_000_000
 
 type PositionLimit = Int where it >= 1
 
@@ -45,6 +49,27 @@ fn Options.conditions(self) -> Conditions {
   Conditions { nodes: @nodes, seed: @seed, links, crashes: @crashes, handovers: @handovers }
 }
 
+// Says why the job is too large to run, if it is.
+fn Options.refusal(self, plan: Plan) -> Text? {
+  claim (result is none)
+    == (plan.position_count() <= @max_positions
+      and @nodes * plan.slices_per_table * plan.tables.size <= 1_000_000)
+
+  positions = plan.position_count()
+  if positions > @max_positions {
+    limit = @max_positions.with_commas()
+    return "the job has {positions.with_commas()} positions, and --max-positions is {limit}"
+  }
+
+  tracked = @nodes * plan.slice_count()
+  if tracked > max_tracked_slices {
+    product = "--nodes times --slices times the number of tables is {tracked.with_commas()}"
+    return "{product}, and the limit is {max_tracked_slices.with_commas()}"
+  }
+
+  none
+}
+
 fn tick_aloud(edit cluster: Cluster) {
   before = copy cluster.machines
   cluster.tick()
@@ -67,6 +92,10 @@ fn describe_run(cluster: Cluster) -> Text {
 fn main() -> u8 {
   options = cli.read<Options>("draughts") catch e { return cli.report(e) }
   plan = Plan(options.size, options.pieces, options.slices)
+  if options.refusal(plan) is some(reason) {
+    return io.report(2, "draughts: {system.unquoted_line(reason)}")
+  }
+
   var cluster = Cluster(plan, options.conditions())
   while not cluster.is_done() {
     if options.verbose { tick_aloud(edit cluster) } else { cluster.tick() }

@@ -128,6 +128,7 @@ test "a number that's out of range is refused" with scenarios {
     "--max-delay 0",
     "--crashes 100",
     "--handovers 100",
+    "--max-positions 0",
   )
   with_tool(() => {
     run = run_command(option)
@@ -151,5 +152,62 @@ test "a job with too many positions is refused" with scenarios {
 test "a job with too many slices to keep track of is refused" with scenarios {
   with_tool(() => {
     expect_refused("--nodes 8 --slices 62501", ["1,000,016", "1,000,000", "--nodes", "--slices"])
+  })
+}
+
+test "a job that's over both limits is refused for its positions" with scenarios {
+  with_tool(() => {
+    options = "--size 10 --pieces 6 --nodes 65535 --slices 65535"
+    expect_refused(options, ["1,052,130,450", "100,000,000", "--max-positions"])
+    expect not run_command(options).stderr.contains("--slices")
+  })
+}
+
+test "a job with just as many positions as the limit runs" with scenarios {
+  with_tool(() => {
+    run = run_command("--size 4 --pieces 3 --max-positions 392 --summary")
+    heading = "table\tpositions\twins\tlosses\tdraws\tlongest\n"
+    expect run.exit_code == 0
+    expect run.stdout == "{heading}1v1\t56\t16\t6\t34\t3\n2v1\t336\t98\t48\t190\t4\n"
+    expect_refused("--size 4 --pieces 3 --max-positions 391", ["392", "391", "--max-positions"])
+  })
+}
+
+test "--help lists --max-positions" with scenarios {
+  with_tool(() => {
+    expect run_command("--help").stdout.contains("--max-positions N")
+  })
+}
+
+// Chooses the occupied squares, and then colors them in every way that gives each side a piece.
+fn count_positions(size: Int, pieces: Int) -> Int {
+  squares = size * size / 2 + size % 2
+  var total = 0, choices = squares
+  for placed in 2..=pieces {
+    choices = choices * (squares - placed + 1) / placed
+    total += choices * (2.pow(placed) - 2)
+  }
+
+  total
+}
+
+test "a job of any size is refused, with its numbers, if it's over a limit by any amount" (
+  size: BoardSize,
+  pieces: PieceCount,
+  nodes: NodeCount,
+  slices: SliceCount,
+  excess: Size,
+) with scenarios {
+  positions = count_positions(size, pieces)
+  limit = positions - 1 - excess % (positions - 1)
+  tracked = nodes * slices * [1, 2, 4, 6, 9, 12, 16][pieces - 2]
+  job = "--size {size} --pieces {pieces} --nodes {nodes} --slices {slices} --verbose"
+  with_tool(() => {
+    numbers = [positions.with_commas(), limit.with_commas()]
+    expect_refused("{job} --max-positions {limit}", [numbers[0], numbers[1], "--max-positions"])
+    if tracked > 1_000_000 {
+      product = tracked.with_commas()
+      expect_refused("{job} --max-positions {positions}", [product, "1,000,000", "--nodes"])
+    }
   })
 }

@@ -19,3 +19,6 @@ try --max-delay 65535 --handovers 99
 try --nodes 10000 --slices 1 $calm
 try --slices 65535 --nodes 2 --verbose $calm
 try --slices 65535 --nodes 1
+
+# With two tables, this is just at the limit of 1,000,000 slices to keep track of.
+try --nodes 8 --slices 62500 $calm
