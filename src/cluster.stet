@@ -140,7 +140,6 @@ fn Cluster.run(edit self, id: NodeId, inbox: [Envelope]) {
 
     // The turn counts only now that it's saved. A crash before this leaves the ledger as it was.
     @ledger = machine.disk.ledger
-    prove @ledger.comes_from(old @ledger, id)
     prove every _, envelopes in @network.in_flight { all_fit(envelopes, @ledger) } by {
       mail_still_fits(envelopes, old @ledger, @ledger, id)
     }

@@ -122,8 +122,6 @@ proof fn news_is_timely(history: History, slice: Slice, batch: Batch) {
   claim history.was_busy(history.plan.table_number(slice.id), slice.round)
 
   trail_is_sound(history, slice.id)
-  prove history.plan.table_number(batch.id.from) == history.plan.table_number(slice.id)
-  prove not history.has_counted(batch)
 
   // The receiver leaves a round only once it's over.
   prove not history.is_over(history.plan.table_number(slice.id), batch.id.round)
@@ -224,6 +222,8 @@ pub proof fn draws_end_the_table(history: History, finished: Int, id: Int) {
 
   table = history.plan.table_number(id)
   last = history.trails[finished].rounds.size - 1
+
+  // Draws are declared only in a round in which every slice was idle.
   prove not history.was_busy(table, last)
 
   // A slice leaves a round only if it was busy, so every slice is still in this one.
