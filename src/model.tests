@@ -1,16 +1,17 @@
-// A slow and plain version of the game, on rows and columns, for the tests to compare with. It
+// A slow and plain version of both games, on rows and columns, for the tests to compare with. It
 // calls nothing of the program's.
 
-// The squares are counted from 0, and each list is in rising order.
-pub data Setup { mover: List<Int>, waiter: List<Int> }
+// The squares are counted from 0, and each list is in rising order. `men` has both sides' men, and
+// the mover's go toward row 0.
+pub data Setup { mover: List<Int>, waiter: List<Int>, men: List<Int> = [] }
 
 data Point { row: Int, column: Int }
 
 const diagonals = [(-1, -1), (-1, 1), (1, -1), (1, 1)]
 
-pub type Grid { dark: List<Point> }
+pub type Grid { size: Int, is_international: Bool, dark: List<Point> }
 
-pub fn Grid.new(size: Int) -> Grid {
+pub fn Grid.new(size: Int, is_international: Bool = false) -> Grid {
   var dark = List<Point>()
   for row in 0..size {
     is_like_bottom_row = row % 2 == (size - 1) % 2
@@ -18,7 +19,7 @@ pub fn Grid.new(size: Int) -> Grid {
     for column in first..size by 2 { dark.push(Point { row, column }) }
   }
 
-  Grid { dark }
+  Grid { size, is_international, dark }
 }
 
 fn Grid.along(self, square: Int, diagonal: (Int, Int), distance: Int) -> Int? {
@@ -26,32 +27,67 @@ fn Grid.along(self, square: Int, diagonal: (Int, Int), distance: Int) -> Int? {
   @dark.find(Point { row: row + distance * diagonal.0, column: column + distance * diagonal.1 })
 }
 
+fn Grid.flies(self, setup: Setup, piece: Int) -> Bool {
+  @is_international and not setup.men.has(piece)
+}
+
+// The free squares that a piece can reach in one direction, when it has come as far as `at`.
+fn Grid.run(self, setup: Setup, piece: Int, at: Int, diagonal: (Int, Int)) -> List<Int> {
+  var free = List<Int>()
+  for distance in 1..=if @flies(setup, piece) { @size } else { 1 } {
+    square = @along(at, diagonal, distance) else break
+    if square != piece and (setup.mover.has(square) or setup.waiter.has(square)) { break }
+    free.push(square)
+  }
+
+  free
+}
+
 // Every way to stop after any number of jumps, as the opponent would see it.
-fn Grid.jumps(self, at: Int, friends: [Int], enemies: [Int], taken: [Int]) -> List<Setup> {
+fn Grid.jumps(self, setup: Setup, piece: Int, at: Int, taken: [Int]) -> List<Setup> {
   var found = List<Setup>()
   for diagonal in diagonals {
-    over = @along(at, diagonal, 1) else continue
-    to = @along(at, diagonal, 2) else continue
-    if not enemies.has(over) or taken.has(over) or enemies.has(to) or friends.has(to) { continue }
-    now_taken = taken + [over]
-    survivors = enemies.filter(enemy => not now_taken.has(enemy))
-    found.push(Setup { mover: survivors, waiter: (friends + [to]).sorted() })
-    found.append(@jumps(to, friends, enemies, now_taken))
+    gap = if @flies(setup, piece) { @run(setup, piece, at, diagonal).size } else { 0 }
+    over = @along(at, diagonal, gap + 1) else continue
+    if not setup.waiter.has(over) or taken.has(over) { continue }
+    for to in @run(setup, piece, over, diagonal) {
+      found.push(@play(setup, piece, to, taken + [over]))
+      found.append(@jumps(setup, piece, to, taken + [over]))
+    }
   }
 
   found
+}
+
+// What the opponent faces after a move. In the international game, they sit across the board.
+pub fn Grid.play(self, setup: Setup, from: Int, to: Int, taken: [Int]) -> Setup {
+  var men = setup.men.filter(man => man != from and not taken.has(man))
+  if setup.men.has(from) and @dark[to].row != 0 { men.push(to) }
+  Setup {
+    mover: @from_across(setup.waiter.filter(enemy => not taken.has(enemy))),
+    waiter: @from_across(setup.mover.filter(friend => friend != from) + [to]),
+    men: @from_across(men),
+  }
+}
+
+fn Grid.from_across(self, squares: [Int]) -> List<Int> {
+  if not @is_international { return squares.sorted() }
+  squares
+    .map(square => {
+      Point { row, column } = @dark[square]
+      @dark.find(Point { row: @size - 1 - row, column: @size - 1 - column }) else panic("it's dark")
+    })
+    .sorted()
 }
 
 // What the opponent faces after each legal move.
 pub fn Grid.successors(self, setup: Setup) -> List<Setup> {
   var captures = List<Setup>(), steps = List<Setup>()
   for piece in setup.mover {
-    friends = setup.mover.filter(other => other != piece)
-    captures.append(@jumps(piece, friends, setup.waiter, []))
+    captures.append(@jumps(setup, piece, piece, []))
     for diagonal in diagonals {
-      to = @along(piece, diagonal, 1) else continue
-      if friends.has(to) or setup.waiter.has(to) { continue }
-      steps.push(Setup { mover: setup.waiter, waiter: (friends + [to]).sorted() })
+      if setup.men.has(piece) and diagonal.0 > 0 { continue }
+      for to in @run(setup, piece, piece, diagonal) { steps.push(@play(setup, piece, to, [])) }
     }
   }
 
@@ -59,17 +95,39 @@ pub fn Grid.successors(self, setup: Setup) -> List<Setup> {
   captures.filter(next => next.mover.size == fewest)
 }
 
+pub fn Grid.square_count(self) -> Int { @dark.size }
+
+pub fn Grid.allows_man(self, square: Int, is_movers: Bool) -> Bool {
+  @is_international and @dark[square].row != if is_movers { 0 } else { @size - 1 }
+}
+
 // Every way to place up to this many pieces, with at least one on each side.
 pub fn Grid.setups(self, pieces: Int) -> List<Setup> {
   var setups: List<Setup> = [Setup { mover: [], waiter: [] }]
   for square in 0..@dark.size {
     for setup in setups.filter(each => each.mover.size + each.waiter.size < pieces) {
-      setups.push(Setup { ..setup, mover: setup.mover + [square] })
-      setups.push(Setup { ..setup, waiter: setup.waiter + [square] })
+      for is_movers in [true, false] {
+        var placed = copy setup
+        if is_movers { placed.mover.push(square) } else { placed.waiter.push(square) }
+        setups.push(placed)
+        if @allows_man(square, is_movers) {
+          setups.push(Setup { ..placed, men: setup.men + [square] })
+        }
+      }
     }
   }
 
   setups.filter(setup => setup.mover.size > 0 and setup.waiter.size > 0)
+}
+
+// The name of the international table that has this position.
+pub fn Setup.table_name(self) -> Text {
+  sides = [@mover, @waiter].map(side => {
+    men = side.count(square => @men.has(square))
+    "K".repeat(side.size - men) + "M".repeat(men)
+  })
+
+  sides.sorted().sorted_by(side => -side.size).join("v")
 }
 
 pub fn bits(squares: [Int]) -> u64 { u64(squares.sum(square => 1 << square)) }
@@ -103,4 +161,21 @@ pub fn Grid.solve(self, pieces: Int) -> Map<Setup, Int> {
     undecided.retain(((setup, _)) => not lengths.has(setup))
     length += 1
   }
+}
+
+// The owner's figures, which show that the model reads the international rules as the owner does.
+test "the model has the positions, wins, losses and longest game that the owner counted" {
+  (size, pieces, name, figures) = each(
+    (4, 2, "KvK", [56, 14, 2, 3]),
+    (4, 2, "KvM", [84, 39, 15, 5]),
+    (4, 2, "MvM", [32, 16, 8, 5]),
+    (4, 4, "KMvMM", [700, 354, 141, 27]),
+    (5, 3, "KMvM", [2046, 1062, 689, 10]),
+  )
+  grid = Grid(size, is_international: true)
+  lengths = grid.solve(pieces)
+  setups = grid.setups(pieces).filter(setup => setup.table_name() == name)
+  decided = setups.filter_map(setup => lengths.get(setup))
+  wins = decided.count(length => length % 2 == 1)
+  expect [setups.size, wins, decided.size - wins, decided.max() else 0] == figures
 }
