@@ -1,5 +1,8 @@
-// The board and the rules of movement. Every piece steps one square along any diagonal, and
-// captures by jumping an enemy piece. Capturing is compulsory, and has to take as many as it can.
+// The board and the rules of movement. Capturing is compulsory, and has to take as many as it can.
+
+// The international game has men, which step forward, and kings, which fly along any diagonal. The
+// simple game has only kings, and they go one square at a time.
+pub type Rules = simple | international
 
 // The largest is the international board, whose 50 dark squares fit in a u64.
 pub type BoardSize = Int where 4 <= it <= 10
@@ -10,8 +13,9 @@ pub type Square = Int where 0 <= it < 64
 // A set of squares, with one bit for each.
 pub type Squares = u64
 
-// Both sides move alike, so a position needs no colors, only whose turn it is.
-pub data Position { mover: Squares, waiter: Squares }
+// A position is seen from the mover's side, whose men go up the board, so it needs no colors. `men`
+// has those of both sides, and every other piece is a king.
+pub data Position { mover: Squares, waiter: Squares, men: Squares = 0 }
 
 pub data Move { from: Square, to: Square, taken: Squares = 0 }
 
@@ -31,9 +35,15 @@ table Direction | down: Int | right: Int {
 
 fn Direction.opposite(self) -> Direction { Direction.all[3 - Int(self)] }
 
-pub type Board { neighbors: List<[Square?; 4]> }
+pub type Board {
+  pub readonly rules: Rules,
+  neighbors: List<[Square?; 4]>,
 
-pub fn Board.new(size: BoardSize) -> Board {
+  // How many dark squares the top row has, and so the bottom one too.
+  pub readonly far_row_size: Size,
+}
+
+pub fn Board.new(size: BoardSize, rules: Rules = :simple) -> Board {
   // The corner at the bottom left is dark.
   var dark = List<(Int, Int)>()
   for row in 0..size {
@@ -54,7 +64,7 @@ pub fn Board.new(size: BoardSize) -> Board {
     neighbors.push(around)
   }
 
-  Board { neighbors }
+  Board { rules, neighbors, far_row_size: size.ceil_div(2) }
 }
 
 pub fn Board.square_count(self) -> Size { @neighbors.size }
@@ -73,8 +83,39 @@ pub inline fn each_square(squares: Squares, visit: fn(Square)) {
 }
 
 // The position that the opponent faces after a move.
-pub fn Position.after(self, move: Move) -> Position {
-  Position { mover: @waiter & ~move.taken, waiter: (@mover & ~only(move.from)) | only(move.to) }
+pub fn Board.after(self, position: Position, move: Move) -> Position {
+  var men = position.men & ~only(move.from) & ~move.taken
+  if has(position.men, move.from) and not @crowns(position, move) { men |= only(move.to) }
+  mover = (position.mover & ~only(move.from)) | only(move.to)
+  @from_across(Position { mover, waiter: position.waiter & ~move.taken, men })
+}
+
+// Only where a move ends counts, so a man can pass through the far row and stay a man.
+pub fn Board.crowns(self, position: Position, move: Move) -> Bool {
+  has(position.men, move.from) and move.to < @far_row_size
+}
+
+// The same pieces with the other side to move. The simple game has no forward, so its board needn't
+// be turned.
+fn Board.from_across(self, position: Position) -> Position {
+  Position { mover, waiter, men } = position
+  match @rules {
+    :simple => Position { mover: waiter, waiter: mover, men }
+    :international => Position { mover: @turned(waiter), waiter: @turned(mover), men: @turned(men) }
+  }
+}
+
+// Half a turn puts the squares in the opposite order.
+fn Board.turned(self, squares: Squares) -> Squares {
+  squares.reverse_bits() >> (64 - @square_count())
+}
+
+// The pieces that can go any distance.
+pub fn Board.flying_kings(self, position: Position) -> Squares {
+  match @rules {
+    :simple => 0
+    :international => (position.mover | position.waiter) & ~position.men
+  }
 }
 
 // Every legal move. If there's none, the game is over and the mover has lost.
@@ -116,7 +157,7 @@ fn step_id(mover: Squares, from: Square, direction: Direction) -> StepId {
   u8(4 * (mover & (only(from) - 1)).count_ones() + Int(direction))
 }
 
-// Visits each way for one of these pieces to go to a free square beside it.
+// Visits each way for one of these pieces to go to a free square without capturing.
 inline fn Board.each_step(
   self,
   position: Position,
@@ -124,16 +165,36 @@ inline fn Board.each_step(
   visit: fn(Square, Direction, Square),
 ) {
   each_square(pieces, from => {
+    flies = has(@flying_kings(position), from)
     for direction in Direction.all {
-      if @free_neighbor(position, from, direction) is some(to) { visit(from, direction, to) }
+      if has(position.men, from) and direction.down > 0 { continue }
+      @each_landing(position, from, direction, flies, to => visit(from, direction, to))
     }
   })
+}
+
+// Visits the next square if it's free, and for a piece that flies, the free ones beyond it.
+inline fn Board.each_landing(
+  self,
+  position: Position,
+  from: Square,
+  direction: Direction,
+  flies: Bool,
+  visit: fn(Square),
+) {
+  var at = from
+  loop {
+    at = @free_neighbor(position, at, direction) else break
+    visit(at)
+    if not flies { break }
+  }
 }
 
 fn Board.must_capture(self, position: Position) -> Bool {
   var can_jump = false
   each_square(position.mover, from => {
-    if Direction.all.any(direction => @jump(position, from, direction) is not none) {
+    flies = has(@flying_kings(position), from)
+    if Direction.all.any(direction => @prey(position, from, direction, flies) is not none) {
       can_jump = true
     }
   })
@@ -146,11 +207,23 @@ fn Board.free_neighbor(self, position: Position, from: Square, direction: Direct
   if has(position.mover | position.waiter, to) { none } else { to }
 }
 
-// Returns the square that a jump passes over and the one where it lands, if it's possible.
-fn Board.jump(self, position: Position, from: Square, direction: Direction) -> (Square, Square)? {
-  over = try @neighbors[from][Int(direction)]
+// The enemy that can be jumped in this direction, if there's one with a free square behind it.
+fn Board.prey(
+  self,
+  position: Position,
+  from: Square,
+  direction: Direction,
+  flies: Bool,
+) -> Square? {
+  var near = from
+  if flies {
+    @each_landing(position, from, direction, flies, to => near = to)
+  }
+
+  over = try @neighbors[near][Int(direction)]
   if not has(position.waiter, over) { return none }
-  (over, try @free_neighbor(position, over, direction))
+  _ = try @free_neighbor(position, over, direction)
+  over
 }
 
 // The captures that take the most pieces.
@@ -159,19 +232,29 @@ fn Board.captures(self, position: Position) -> List<Move> {
   each_square(position.mover, from => {
     // The piece is lifted, so that it can come back to the square that it left.
     lifted = Position { ..position, mover: position.mover & ~only(from) }
-    @extend_capture(lifted, Move { from, to: from }, edit longest)
+    flies = has(@flying_kings(position), from)
+    @extend_capture(lifted, flies, Move { from, to: from }, edit longest)
   })
 
   longest
 }
 
-fn Board.extend_capture(self, lifted: Position, so_far: Move, edit longest: List<Move>) {
+// The pieces that have been jumped are still in the position, so they block the way.
+fn Board.extend_capture(
+  self,
+  lifted: Position,
+  flies: Bool,
+  so_far: Move,
+  edit longest: List<Move>,
+) {
   for direction in Direction.all {
-    some((over, to)) = @jump(lifted, so_far.to, direction) else continue
+    over = @prey(lifted, so_far.to, direction, flies) else continue
     if has(so_far.taken, over) { continue }
-    capture = Move { from: so_far.from, to, taken: so_far.taken | only(over) }
-    keep_if_longest(capture, edit longest)
-    @extend_capture(lifted, capture, edit longest)
+    @each_landing(lifted, over, direction, flies, to => {
+      capture = Move { from: so_far.from, to, taken: so_far.taken | only(over) }
+      keep_if_longest(capture, edit longest)
+      @extend_capture(lifted, flies, capture, edit longest)
+    })
   }
 }
 
@@ -179,6 +262,6 @@ fn keep_if_longest(capture: Move, edit longest: List<Move>) {
   most = longest.first()?.taken.count_ones() else 0
   if capture.taken.count_ones() > most { longest.clear() }
 
-  // Going either way round a ring of pieces is the same move.
+  // Two routes that take the same pieces and end on the same square are one move.
   if capture.taken.count_ones() >= most { longest.push_unique(capture) }
 }

@@ -1,4 +1,4 @@
-import ./expected { position_of }
+import ./expected { grid_for, position_of }
 import ./model { Grid, Setup }
 
 // The squares here are numbered from 1, as players number them.
@@ -23,16 +23,73 @@ test "a capture can go round a ring and end where it began" {
   expect moves_on(10, [38], [32, 33, 22, 23]) == [(38, 38, 4)]
 }
 
+// Reads pieces as the listing writes them, such as "6,K7".
+fn international(white: Str, black: Str) -> Position {
+  var position = Position { mover: 0, waiter: 0 }
+  for piece in "{white},{black}".split(',') {
+    square = only((piece.trim_prefix("K").to_int() else panic("not a piece: {piece}")) - 1)
+    if white.split(',').has(piece) { position.mover |= square } else { position.waiter |= square }
+    if not piece.starts_with("K") { position.men |= square }
+  }
+
+  position
+}
+
+// Each move on 10 by 10, with the number of pieces that it takes and a K if it crowns.
+fn international_moves(white: Str, black: Str) -> Text {
+  (board, position) = (Board.new(10, :international), international(white, black))
+  board.moves(position)
+    .map(move => {
+      crown = if board.crowns(position, move) { "K" } else { "" }
+      between = if move.taken == 0 { "-" } else { "x".repeat(move.taken.count_ones()) }
+      "{move.from + 1}{between}{move.to + 1}{crown}"
+    })
+    .join(" ")
+}
+
+test international_moves {
+  // A man steps forward, and jumps either way.
+  "28", "1"            => "28-22 28-23"
+  "28", "33"           => "28x39"
+
+  // It's crowned only if its move ends on the far row.
+  "7", "45"            => "7-1K 7-2K"
+  "11", "7"            => "11x2K"
+  "11", "7,8"          => "11xx13"
+
+  // A king flies, and lands anywhere before the next piece.
+  "K46", "28,23"       => "46-41 46-37 46-32"
+  "K46", "32,10,5"     => "46x28 46x23 46x19 46x14"
+
+  // It has to land where it can take most, and a king is worth no more than a man.
+  "K46", "32,13"       => "46xx8 46xx2"
+  "28,50", "K44,23,14" => "28xx10"
+
+  // A piece that has been jumped still blocks, so the king can't turn back for the other.
+  "K28", "19,37"       => "28x14 28x10 28x5 28x41 28x46"
+}
+
+test "the opponent sees the board from the other side, with the crowned man as a king" {
+  board = Board.new(10, :international)
+  expect board.after(international("7,30", "K45,12"), Move { from: 6, to: 0 })
+    == international("K6,39", "21,K50")
+}
+
 fn expect_same_moves(board: Board, grid: Grid, setup: Setup) {
   position = position_of(setup)
-  expect Set.of(board.moves(position).map(move => position.after(move)))
+  expect Set.of(board.moves(position).map(move => board.after(position, move)))
     == Set.of(grid.successors(setup).map(position_of))
 }
 
 test "the moves are the model's, in every position of the small boards" {
-  (size, pieces) = each((4, 8), (5, 4))
-  board = Board.new(size)
-  grid = Grid.new(size)
+  (rules, size, pieces) = each(
+    (Rules.simple, 4, 8),
+    (Rules.simple, 5, 4),
+    (Rules.international, 4, 5),
+    (Rules.international, 5, 3),
+  )
+  board = Board.new(size, rules)
+  grid = grid_for(size, rules)
   for setup in grid.setups(pieces) { expect_same_moves(board, grid, setup) }
 }
 
@@ -40,16 +97,27 @@ type Occupant = nobody | mover | waiter
 
 test "the moves are the model's, on crowded boards of any size" (
   size: BoardSize,
+  rules: Rules,
   occupants: [Occupant; 50],
+  are_men: [Bool; 50],
 ) {
-  board = Board.new(size)
+  (board, grid) = (Board.new(size, rules), grid_for(size, rules))
   var setup = Setup { mover: [], waiter: [] }
   for square in 0..board.square_count() {
     if occupants[square] is :mover { setup.mover.push(square) }
     if occupants[square] is :waiter { setup.waiter.push(square) }
   }
 
-  expect_same_moves(board, Grid.new(size), setup)
+  expect_same_moves(board, grid, with_men(grid, setup, are_men))
+}
+
+// Makes men of the chosen pieces, where the game allows it.
+fn with_men(grid: Grid, setup: Setup, are_men: [Bool]) -> Setup {
+  men = (setup.mover + setup.waiter).filter(square => {
+    are_men[square] and grid.allows_man(square, setup.mover.has(square))
+  })
+
+  Setup { ..setup, men: men.sorted() }
 }
 
 test "going backward finds each legal step exactly once, under its own id" {
@@ -59,7 +127,7 @@ test "going backward finds each legal step exactly once, under its own id" {
   var found = Map<Position, Steps>()
   for position in positions {
     for (earlier, step) in board.predecessors(position) {
-      expect board.moves(earlier).any(move => earlier.after(move) == position)
+      expect board.moves(earlier).any(move => board.after(earlier, move) == position)
       edit steps = found.get_or_insert(earlier, 0)
       expect (steps >> step) & 1 == 0
       steps |= u32(1) << step
@@ -76,6 +144,23 @@ test "going backward finds each legal step exactly once, under its own id" {
 type Place = Int where 0 <= it < 50
 type Side = List<Place> where 1 <= it.size <= 7
 
+fn scattered(grid: Grid, movers: Side, waiters: Side, are_men: [Bool]) -> Setup {
+  mover = Set.of(movers.map(place => place % grid.square_count()))
+  waiter = Set.of(waiters.map(place => place % grid.square_count())).difference(mover)
+  with_men(grid, Setup { mover: mover.keys().sorted(), waiter: waiter.keys().sorted() }, are_men)
+}
+
+test "the moves are the model's, on open boards where kings have room to fly" (
+  size: BoardSize,
+  movers: Side,
+  waiters: Side,
+  are_men: [Bool; 50],
+) {
+  grid = grid_for(size, :international)
+  setup = scattered(grid, movers, waiters, are_men)
+  expect_same_moves(Board.new(size, :international), grid, setup)
+}
+
 test "each step is found again from where it leads, on boards of any size" (
   size: BoardSize,
   movers: Side,
@@ -89,13 +174,13 @@ test "each step is found again from where it leads, on boards of any size" (
   var found: Steps = 0
   for move in board.moves(position).filter(move => move.taken == 0) {
     ways_back =
-      board.predecessors(position.after(move)).filter(((earlier, _)) => earlier == position)
+      board.predecessors(board.after(position, move)).filter(((earlier, _)) => earlier == position)
     expect ways_back.size == 1 and (found >> ways_back[0].1) & 1 == 0
     found |= u32(1) << ways_back[0].1
   }
 
   expect found == board.legal_steps(position)
   for (earlier, _) in board.predecessors(position) {
-    expect board.moves(earlier).any(move => earlier.after(move) == position)
+    expect board.moves(earlier).any(move => board.after(earlier, move) == position)
   }
 }

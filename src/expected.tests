@@ -1,13 +1,15 @@
 // Compares the program's tables with the model's.
-import ./board { Position }
+import ./board { Position, Rules }
 import ./library { Library }
 import ./model { Grid, Setup, bits }
 import ./outcome { Outcome }
 import ./plan { Plan }
 
 pub fn position_of(setup: Setup) -> Position {
-  Position { mover: bits(setup.mover), waiter: bits(setup.waiter) }
+  Position { mover: bits(setup.mover), waiter: bits(setup.waiter), men: bits(setup.men) }
 }
+
+pub fn grid_for(size: Int, rules: Rules) -> Grid { Grid(size, rules is :international) }
 
 pub fn model_outcomes(size: Int, pieces: Int) -> Map<Position, Outcome> {
   grid = Grid(size)

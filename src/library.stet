@@ -47,15 +47,16 @@ pub fn Library.outcome(self, plan: Plan, position: Position) -> Outcome {
 pub fn Library.look_ahead(self, plan: Plan, position: Position) -> Answer {
   spec legal = plan.board.moves(position)
   claim (result.outcome is :win(_))
-    == any move in legal { @outcome(plan, position.after(move)) is :loss(_) }
+    == any move in legal { @outcome(plan, plan.board.after(position, move)) is :loss(_) }
   claim (result.outcome is :loss(_))
-    == every move in legal { @outcome(plan, position.after(move)) is :win(_) }
+    == every move in legal { @outcome(plan, plan.board.after(position, move)) is :win(_) }
   claim match result.move {
     none => legal.is_empty() and result.outcome == :loss(0)
-    some(move) => legal.has(move) and keeps(result.outcome, @outcome(plan, position.after(move)))
+    some(move) =>
+      legal.has(move) and keeps(result.outcome, @outcome(plan, plan.board.after(position, move)))
   }
 
   moves = plan.board.moves(position)
-  judgment = judge(moves.map(move => @outcome(plan, position.after(move))))
+  judgment = judge(moves.map(move => @outcome(plan, plan.board.after(position, move))))
   Answer { outcome: judgment.outcome, move: judgment.choice.map(choice => moves[choice]) }
 }

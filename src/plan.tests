@@ -44,7 +44,7 @@ test "a step stays in its table, and a capture leads to one that the table reach
   for slice, table in plan.tables {
     for position in positions_in(plan, slice) {
       for move in plan.board.moves(position) {
-        next = position.after(move)
+        next = plan.board.after(position, move)
         if next.mover == 0 { continue }
         next_table = plan.table_of(plan.address_of(next).slice)
         expect if move.taken == 0 { next_table == table } else { table.reaches(next_table) }
