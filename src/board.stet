@@ -1,4 +1,5 @@
 // The board and the rules of movement. Capturing is compulsory, and has to take as many as it can.
+import ./step_set { StepId, Steps }
 
 // The international game has men, which step forward, and kings, which fly along any diagonal. The
 // simple game has only kings, and they go one square at a time.
@@ -18,13 +19,6 @@ pub type Squares = u64
 pub data Position { mover: Squares, waiter: Squares, men: Squares = 0 }
 
 pub data Move { from: Square, to: Square, taken: Squares = 0 }
-
-// A step is a move that captures nothing. Its id is four times its piece's place among the mover's
-// pieces, plus its direction.
-pub type StepId = u8 where it < 32
-
-// A set of one position's steps, with one bit for each.
-pub type Steps = u32
 
 table Direction | down: Int | right: Int {
   up_left       | -1        | -1
@@ -130,10 +124,10 @@ pub fn Board.moves(self, position: Position) -> List<Move> {
 
 // The steps that are legal, of which there are none if the mover has to capture.
 pub fn Board.legal_steps(self, position: Position) -> Steps {
-  if @must_capture(position) { return 0 }
-  var steps: Steps = 0
+  var steps = Steps {}
+  if @must_capture(position) { return steps }
   @each_step(position, position.mover, (from, direction, _) => {
-    steps |= u32(1) << step_id(position.mover, from, direction)
+    steps.add(step_id(position.mover, from, direction))
   })
 
   steps
@@ -153,6 +147,7 @@ pub fn Board.predecessors(self, position: Position) -> List<(Position, StepId)> 
   found
 }
 
+// A step's id is four times its piece's place among the mover's pieces, plus its direction.
 fn step_id(mover: Squares, from: Square, direction: Direction) -> StepId {
   u8(4 * (mover & (only(from) - 1)).count_ones() + Int(direction))
 }

@@ -128,16 +128,16 @@ test "going backward finds each legal step exactly once, under its own id" {
   for position in positions {
     for (earlier, step) in board.predecessors(position) {
       expect board.moves(earlier).any(move => board.after(earlier, move) == position)
-      edit steps = found.get_or_insert(earlier, 0)
-      expect (steps >> step) & 1 == 0
-      steps |= u32(1) << step
+      edit steps = found.get_or_insert(earlier, Steps {})
+      expect not steps.has(step)
+      steps.add(step)
     }
   }
 
   for position in positions {
     steps = board.legal_steps(position)
-    expect steps == (found.get(position) else 0)
-    expect steps.count_ones() == board.moves(position).count(move => move.taken == 0)
+    expect steps == (found.get(position) else Steps {})
+    expect steps.count() == board.moves(position).count(move => move.taken == 0)
   }
 }
 
@@ -171,12 +171,12 @@ test "each step is found again from where it leads, on boards of any size" (
   waiter = Set.of(waiters.map(place => place % board.square_count())).difference(mover)
   position = position_of(Setup { mover: mover.keys(), waiter: waiter.keys() })
 
-  var found: Steps = 0
+  var found = Steps {}
   for move in board.moves(position).filter(move => move.taken == 0) {
     ways_back =
       board.predecessors(board.after(position, move)).filter(((earlier, _)) => earlier == position)
-    expect ways_back.size == 1 and (found >> ways_back[0].1) & 1 == 0
-    found |= u32(1) << ways_back[0].1
+    expect ways_back.size == 1 and not found.has(ways_back[0].1)
+    found.add(ways_back[0].1)
   }
 
   expect found == board.legal_steps(position)

@@ -1,6 +1,6 @@
 // One position's entry in a table that's still being solved.
-import ./board { StepId, Steps }
 import ./outcome { Outcome }
+import ./step_set { StepId, Steps }
 
 // A cell keeps which steps are unresolved, and not just how many. So wherever the cell goes, it can
 // tell a repeated finding from a new one.
@@ -8,16 +8,22 @@ pub type Cell { pub readonly unresolved: Steps, pub readonly outcome: Outcome? }
   // Draws are left open until the whole table is quiet.
   claim @outcome is not some(:draw)
 
+pub fn Cell.new(unresolved: Steps, outcome: Outcome?) -> Cell {
+  proved require outcome is not some(:draw)
+
+  Cell { unresolved, outcome }
+}
+
 pub fn Cell.waiting_for(steps: Steps) -> Cell { Cell { unresolved: steps, outcome: none } }
 
 // A position whose outcome needs no findings, as it has no moves or has to capture.
 pub fn Cell.foregone(outcome: Outcome) -> Cell {
-  Cell { unresolved: 0, outcome: if outcome is :draw { none } else { outcome } }
+  Cell { unresolved: Steps {}, outcome: if outcome is :draw { none } else { outcome } }
 }
 
-pub fn Cell.is_unresolved(self, step: StepId) -> Bool { (@unresolved >> step) & 1 == 1 }
+pub fn Cell.is_unresolved(self, step: StepId) -> Bool { @unresolved.has(step) }
 
-pub fn Cell.unresolved_count(self) -> Int { @unresolved.count_ones() }
+pub fn Cell.unresolved_count(self) -> Int { @unresolved.count() }
 
 // Counts a finding, that a step leaves the opponent with this outcome. Findings have to come
 // shortest first, for a win to be the quickest and a loss the slowest.
@@ -41,8 +47,8 @@ pub fn Cell.count(edit self, step: StepId, reply: Outcome) {
   }
 
   if @outcome is not none or not @is_unresolved(step) { return }
-  @unresolved &= ~(u32(1) << step)
-  if reply is :loss(_) or @unresolved == 0 { @outcome = reply.one_ply_earlier() }
+  @unresolved.remove(step)
+  if reply is :loss(_) or @unresolved.is_empty() { @outcome = reply.one_ply_earlier() }
 }
 
 // A finding about this step would change nothing.
@@ -57,11 +63,11 @@ pub spec fn Cell.is_due_from(self, round: Int) -> Bool {
 
 // No step that was counted is unresolved again, and an outcome hasn't changed.
 pub spec fn Cell.follows(self, earlier: Cell) -> Bool {
-  @unresolved & ~earlier.unresolved == 0 and (earlier.outcome is none or self == earlier)
+  @unresolved.is_within(earlier.unresolved) and (earlier.outcome is none or self == earlier)
 }
 
 test "a position is lost only when its last step is refuted, however often the others are" {
-  var cell = Cell.waiting_for(0b101)
+  var cell = Cell.waiting_for(Steps { low: 0b101 })
   for _ in 0..3 { cell.count(0, :win(1)) }
   expect cell.unresolved_count() == 1 and cell.outcome is none
   cell.count(2, :win(5))
@@ -69,7 +75,7 @@ test "a position is lost only when its last step is refuted, however often the o
 }
 
 test "one step that leaves the opponent lost wins, and a slower one doesn't replace it" {
-  var cell = Cell.waiting_for(0b111)
+  var cell = Cell.waiting_for(Steps { low: 0b111 })
   cell.count(1, :loss(2))
   cell.count(2, :loss(4))
   expect cell.outcome == :win(3)

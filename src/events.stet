@@ -43,9 +43,12 @@ fn slice_events(plan: Plan, id: SliceId, before: Solver, after: Solver) -> List<
 }
 
 fn progress(slice: Slice) -> Text {
-  unresolved = slice.cells.value.sum(cell => {
-    if cell.outcome is none { cell.unresolved_count() } else { 0 }
-  })
+  var unresolved = 0
+  for at, outcome in slice.cells.outcomes {
+    if outcome is none {
+      unresolved += slice.cells.value.cell_at(at).unresolved_count()
+    }
+  }
 
   queued = slice.outbox.sum(batch => batch.findings.size)
   "in round {slice.round} (unresolved moves: {unresolved}, queued findings: {queued})"

@@ -53,9 +53,9 @@ pub spec fn Trail.has_one_parcel_a_round(self, slice: Slice) -> Bool {
 
 // Each result was there by the round for announcing it, if that round has begun.
 pub spec fn Trail.missed_no_round(self, slice: Slice) -> Bool {
-  every offset, cell in slice.cells.value {
+  every offset, cell in slice.cell_list() {
     if cell.outcome is some(:win(plies) | :loss(plies)) and @rounds.get(plies) is some(begun) {
-      offset < begun.cells.size and begun.cells.value[offset].outcome == cell.outcome
+      offset < begun.cell_list().size and begun.cell_list()[offset].outcome == cell.outcome
     }
   }
 }
@@ -106,7 +106,7 @@ pub spec fn History.has_counted(self, batch: Batch) -> Bool {
 
   @trails.get(batch.id.to) is some(trail)
     and trail.latest is some(slice)
-    and has_counted(slice.cells.value, batch.findings.value)
+    and has_counted(slice.cell_list(), batch.findings.value)
 }
 
 pub spec fn History.round_of(self, id: Int, round: Int) -> Slice? {
@@ -123,8 +123,8 @@ pub spec fn History.has_sent(self, batch: Batch) -> Bool {
 pub spec fn History.has_counted_one(self, to: SliceId, finding: Finding) -> Bool {
   @trails.get(to) is some(trail)
     and trail.latest is some(slice)
-    and finding.offset < slice.cells.size
-    and slice.cells.value[finding.offset].has_counted(finding.step)
+    and finding.offset < slice.cell_list().size
+    and slice.cell_list()[finding.offset].has_counted(finding.step)
 }
 
 // An acknowledgment is true if the batch that it names has been counted.
@@ -201,7 +201,7 @@ pub spec fn History.justifies(self, id: Int, trail: Trail) -> Bool {
   @may_start(id)
     and (every batch in begun.outbox { slice.outbox.has(batch) or @has_counted(batch) })
     and (every round in 0..Int(slice.round) { @is_over(table, round) and @was_busy(table, round) })
-    and (slice.cells.value == begun.cells.value or @was_busy(table, slice.round))
+    and (slice.cell_list() == begun.cell_list() or @was_busy(table, slice.round))
     and (not trail.is_finished or @was_quiet(table, slice.round))
 }
 

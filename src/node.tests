@@ -7,7 +7,9 @@ fn batches_in(mail: [Envelope]) -> List<Envelope> {
 
 fn unresolved_steps(disk: Solver) -> Int {
   disk.holdings.sum(holding => match holding {
-    :working(slice) => slice.cells.value.sum(cell => cell.unresolved_count())
+    :working(slice) => List
+      .filled_by(slice.cells.value.size(), at => slice.cells.value.cell_at(at).unresolved_count())
+      .sum()
     else => 0
   })
 }

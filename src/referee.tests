@@ -73,7 +73,7 @@ pub fn Referee.mid_round_handovers(self, plan: Plan, truth: Truth) -> Int {
 fn is_half_counted(plan: Plan, truth: Truth, slice: Slice) -> Bool {
   positions = positions_in(plan, slice)
   positions.size.any_below(offset => {
-    cell = slice.cells.value[offset]
+    cell = slice.cells.value.cell_at(offset)
     cell.outcome is none and 0 < cell.unresolved_count() < truth.successors[positions[offset]].size
   })
 }
@@ -106,7 +106,10 @@ fn only_live_copy(cluster: Cluster, id: SliceId) -> Slice? {
 }
 
 fn positions_in(plan: Plan, slice: Slice) -> List<Position> {
-  List.filled_by(slice.cells.size, offset => plan.position_at(Address { slice: slice.id, offset }))
+  List.filled_by(slice.cells.value.size(), offset => plan.position_at(Address {
+    slice: slice.id,
+    offset,
+  }))
 }
 
 fn expect_smaller_tables_complete(cluster: Cluster, truth: Truth, started: Slice) {
@@ -123,11 +126,11 @@ fn expect_smaller_tables_complete(cluster: Cluster, truth: Truth, started: Slice
 
 fn expect_counted_once(plan: Plan, truth: Truth, earlier: Slice, slice: Slice) {
   for offset, position in positions_in(plan, slice) {
-    (before, cell) = (earlier.cells.value[offset], slice.cells.value[offset])
+    (before, cell) = (earlier.cells.value.cell_at(offset), slice.cells.value.cell_at(offset))
     if cell == before { continue }
 
     // A step that came back could be counted again.
-    expect before.outcome is none and cell.unresolved & ~before.unresolved == 0
+    expect before.outcome is none and cell.unresolved.is_within(before.unresolved)
     if cell.outcome is some(outcome) {
       expect outcome == truth.outcomes[position]
     } else {
@@ -149,7 +152,7 @@ fn Referee.expect_no_finding_left(self, cluster: Cluster, table: Table) {
   for batch in batches_in_flight(cluster) {
     if not ids.has(batch.id.to) { continue }
     for finding in batch.findings.value {
-      cell = @latest[batch.id.to].cells.value[finding.offset]
+      cell = @latest[batch.id.to].cells.value.cell_at(finding.offset)
       expect cell.outcome is not none or not cell.is_unresolved(finding.step)
     }
   }

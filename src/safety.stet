@@ -34,7 +34,7 @@ spec fn is_awaited(cluster: Cluster, parcel: Parcel) -> Bool {
 }
 
 spec fn has_results_of(page: Page, slice: Slice) -> Bool {
-  every at, cell in slice.cells.value { cell.outcome is none or page.value.get(at) == cell.outcome }
+  every at, cell in slice.cell_list() { cell.outcome is none or page.value.get(at) == cell.outcome }
 }
 
 // Rule 3. A move that one computer has counted and saved stays counted, whichever has the slice

@@ -1,11 +1,13 @@
 // A share of a table that's being solved. It holds all of its own state, so that it can be saved or
 // handed to another computer at any moment.
-import ./board { Position, StepId }
+import ./board { Position }
 import ./cell { Cell }
+import ./cells { Cells }
 import ./library { Library, Page }
 import ./outcome { Outcome, Plies }
 import ./plan { Address, Plan, SliceId }
 import ./rounds { Report, is_quiet }
+import ./step_set { StepId }
 
 // Tells the position at this offset that one of its steps leaves the opponent with `reply`.
 pub data Finding { offset: Size, step: StepId, reply: Outcome }
@@ -16,7 +18,7 @@ pub data Batch { id: BatchId, findings: Frozen<List<Finding>> }
 
 pub type Slice {
   pub readonly id: SliceId,
-  pub readonly cells: Frozen<List<Cell>>,
+  pub readonly cells: Frozen<Cells>,
   pub readonly round: Plies = 0,
   pub readonly is_idle: Bool = false,
 
@@ -39,9 +41,10 @@ pub fn Slice.start(plan: Plan, id: SliceId, library: Library) -> Slice {
   claim result.id == id and result.round == 0 and result.is_free_to_go
   claim result.has_just_announced(plan) and result.has_made_nothing_up(plan)
 
-  cells = List.filled_by(plan.slice_size(id), offset => {
-    first_cell(plan, library, plan.position_at(Address { slice: id, offset }))
-  })
+  var cells = Cells()
+  for offset in 0..plan.slice_size(id) {
+    cells.push(first_cell(plan, library, plan.position_at(Address { slice: id, offset })))
+  }
 
   var slice = Slice { id, cells: Frozen.of(cells) }
   slice.announce(plan)
@@ -51,13 +54,15 @@ pub fn Slice.start(plan: Plan, id: SliceId, library: Library) -> Slice {
 // Capturing is compulsory, so a position's moves either all stay in its table or all leave it.
 fn first_cell(plan: Plan, library: Library, position: Position) -> Cell {
   steps = plan.board.legal_steps(position)
-  if steps != 0 { return Cell.waiting_for(steps) }
+  if not steps.is_empty() { return Cell.waiting_for(steps) }
   Cell.foregone(library.look_ahead(plan, position).outcome)
 }
 
+pub spec fn Slice.cell_list(self) -> [Cell] { @cells.value.list() }
+
 // It's the same slice, further on: nothing that had been counted can be counted again.
 pub spec fn Slice.follows(self, earlier: Slice) -> Bool {
-  @id == earlier.id and all_follow(@cells.value, earlier.cells.value)
+  @id == earlier.id and all_follow(@cell_list(), earlier.cell_list())
 }
 
 spec fn all_follow(cells: [Cell], earlier: [Cell]) -> Bool {
@@ -98,25 +103,29 @@ pub fn Slice.count(edit self, findings: [Finding]) {
 // These findings have been counted, and nothing else has changed. So a repeat changes nothing.
 pub spec fn Slice.has_only_counted(self, findings: [Finding], earlier: Slice) -> Bool {
   @follows(earlier)
-    and has_counted(@cells.value, findings)
-    and counts_only(@cells.value, earlier.cells.value, findings)
-    and decides_only(@cells.value, earlier.cells.value, findings)
-    and (@cells.value == earlier.cells.value or not has_counted(earlier.cells.value, findings))
+    and has_counted(@cell_list(), findings)
+    and counts_only(@cell_list(), earlier.cell_list(), findings)
+    and decides_only(@cell_list(), earlier.cell_list(), findings)
+    and (@cell_list() == earlier.cell_list() or not has_counted(earlier.cell_list(), findings))
     and @round == earlier.round
     and @is_idle == earlier.is_idle
     and @is_free_to_go == earlier.is_free_to_go
     and identical(@outbox, earlier.outbox)
 }
 
-fn count_each(edit cells: List<Cell>, findings: [Finding]) {
-  claim all_follow(cells, old cells) and has_counted(cells, findings)
-  claim counts_only(cells, old cells, findings) and decides_only(cells, old cells, findings)
-  claim if has_counted(old cells, findings) { cells == old cells }
+fn count_each(edit cells: Cells, findings: [Finding]) {
+  spec earlier = (old cells).list()
+  claim all_follow(cells.list(), earlier) and has_counted(cells.list(), findings)
+  claim counts_only(cells.list(), earlier, findings)
+    and decides_only(cells.list(), earlier, findings)
+  claim if has_counted(earlier, findings) { cells.list() == earlier }
 
   for at, finding in findings {
-    invariant all_follow(cells, old cells) and has_counted(cells, findings[..at])
+    invariant all_follow(cells.list(), earlier) and has_counted(cells.list(), findings[..at])
 
-    cells[finding.offset].count(finding.step, finding.reply)
+    var cell = cells.cell_at(finding.offset)
+    cell.count(finding.step, finding.reply)
+    cells.update(finding.offset, cell)
   }
 }
 
@@ -174,18 +183,18 @@ pub fn Slice.declare_draws(self, plan: Plan, reports: [Report?]) -> Page {
   proved require reports.size == plan.slices_per_table and is_quiet(reports, @round)
   claim @is_written_on(result)
 
-  Frozen.of(@cells.map(cell => cell.outcome else :draw))
+  Frozen.of(@cells.outcomes.map(outcome => outcome else :draw))
 }
 
 // The page has each result that was found, and a draw for every other position.
 pub spec fn Slice.is_written_on(self, page: Page) -> Bool {
-  page.size == @cells.size
-    and every at, cell in @cells.value { page.value[at] == (cell.outcome else :draw) }
+  page.size == @cell_list().size
+    and every at, cell in @cell_list() { page.value[at] == (cell.outcome else :draw) }
 }
 
 // No position is left to announce, in this round or a later one.
 pub spec fn Slice.has_nothing_to_tell(self) -> Bool {
-  every cell in @cells.value { not cell.is_due_from(@round) }
+  every cell in @cell_list() { not cell.is_due_from(@round) }
 }
 
 // This is how a slice begins each round.
@@ -195,7 +204,7 @@ pub spec fn Slice.has_just_announced(self, plan: Plan) -> Bool {
     and (every batch in @outbox {
       every finding in batch.findings.value { finding.reply.plies() == @round }
     })
-    and every offset, cell in @cells.value {
+    and every offset, cell in @cell_list() {
       if cell.outcome is some(reply) and reply.plies() == @round {
         @has_queued(plan, Address { slice: @id, offset }, reply)
       }
@@ -226,10 +235,10 @@ fn Slice.announce(edit self, plan: Plan) {
   claim @has_just_announced(plan) and @has_made_nothing_up(plan)
 
   var by_slice = Map<SliceId, List<Finding>>(), is_idle = true
-  for offset, cell in @cells.value {
-    invariant is_idle == every at in 0..offset { not @cells.value[at].is_due_from(@round) }
+  for offset, outcome in @cells.outcomes {
+    invariant is_idle == every at in 0..offset { not @cell_list()[at].is_due_from(@round) }
     invariant every at in 0..offset {
-      if @cells.value[at].outcome is some(reply) and reply.plies() == @round {
+      if @cell_list()[at].outcome is some(reply) and reply.plies() == @round {
         if findings_about(plan, Address { slice: @id, offset: at }, reply) returns news {
           has_gathered(by_slice, news)
         }
@@ -242,7 +251,7 @@ fn Slice.announce(edit self, plan: Plan) {
       }
     }
 
-    reply = cell.outcome else continue
+    reply = outcome else continue
     plies = reply.plies() else panic("a cell never holds a draw")
     if plies >= @round { is_idle = false }
     if plies != @round { continue }
@@ -281,7 +290,7 @@ fn into_batches(
 }
 
 spec fn Slice.is_due(self, plan: Plan, to: SliceId, finding: Finding) -> Bool {
-  any offset, cell in @cells.value {
+  any offset, cell in @cell_list() {
     cell.outcome is some(reply)
       and reply.plies() == @round
       and findings_about(plan, Address { slice: @id, offset }, reply) returns _

@@ -120,7 +120,7 @@ pub fn Solver.count(edit self, batch: Batch) -> Bool {
 
 pub spec fn Solver.has_counted(self, batch: Batch) -> Bool {
   @holdings.get(batch.id.to) is some(:working(slice))
-    and has_counted(slice.cells.value, batch.findings.value)
+    and has_counted(slice.cell_list(), batch.findings.value)
 }
 
 pub fn Solver.acknowledge(edit self, batch: BatchId) {

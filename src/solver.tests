@@ -23,10 +23,10 @@ fn parcel_from(edit solver: Solver, to: NodeId) -> Parcel {
 }
 
 fn is_half_counted(plan: Plan, slice: Slice) -> Bool {
-  slice.cells.size.any_below(offset => {
-    cell = slice.cells.value[offset]
+  slice.cells.value.size().any_below(offset => {
+    cell = slice.cells.value.cell_at(offset)
     steps = plan.board.legal_steps(plan.position_at(Address { slice: slice.id, offset }))
-    cell.outcome is none and 0 < cell.unresolved_count() < steps.count_ones()
+    cell.outcome is none and 0 < cell.unresolved_count() < steps.count()
   })
 }
 

@@ -114,7 +114,7 @@ proof fn news_is_timely(history: History, slice: Slice, batch: Batch) {
     history.has_latest(slice),
     history.has_sent(batch),
     batch.id.to == slice.id
-  require not has_counted(slice.cells.value, batch.findings.value)
+  require not has_counted(slice.cell_list(), batch.findings.value)
   claim every finding in batch.findings.value {
     finding.reply.plies() is some(plies) and plies >= slice.round
   }
@@ -139,7 +139,7 @@ pub proof fn counting(history: History, before: Slice, after: Slice, batch: Batc
   trail_is_sound(history, before.id)
   change_one(history, history.with_slice(after), before.id)
   prove history.with_slice(after).has_counted(batch)
-  if not has_counted(before.cells.value, batch.findings.value) {
+  if not has_counted(before.cell_list(), batch.findings.value) {
     news_is_timely(history, before, batch)
   }
 }
@@ -235,8 +235,8 @@ pub proof fn draws_end_the_table(history: History, finished: Int, id: Int) {
 pub proof fn every_result_was_told(history: History, decided: Address, reply: Outcome) {
   require history.is_sound(), history.has_ended(decided.slice)
   require history.trails[decided.slice].latest is some(slice)
-    and decided.offset < slice.cells.size
-    and slice.cells.value[decided.offset].outcome == reply
+    and decided.offset < slice.cell_list().size
+    and slice.cell_list()[decided.offset].outcome == reply
   claim if findings_about(history.plan, decided, reply) returns news {
     every (to, finding) in news { history.has_counted_one(to, finding) }
   }
@@ -244,7 +244,7 @@ pub proof fn every_result_was_told(history: History, decided: Address, reply: Ou
   trail_is_sound(history, decided.slice)
   if reply is :win(plies) | :loss(plies) {
     begun = history.trails[decided.slice].rounds[plies]
-    prove begun.cells.value[decided.offset].outcome == reply
+    prove begun.cell_list()[decided.offset].outcome == reply
     prove begun.has_queued(history.plan, decided, reply)
   }
 }
