@@ -20,14 +20,23 @@ pub data Position { mover: Squares, waiter: Squares, men: Squares = 0 }
 
 pub data Move { from: Square, to: Square, taken: Squares = 0 }
 
-table Direction | down: Int | right: Int {
-  up_left       | -1        | -1
-  up_right      | -1        | 1
-  down_left     | 1         | -1
-  down_right    | 1         | 1
+table Direction | down: Int | right: Int | diagonal: Int {
+  up_left       | -1        | -1         | 0
+  up_right      | -1        | 1          | 1
+  down_left     | 1         | -1         | 1
+  down_right    | 1         | 1          | 0
 }
 
 fn Direction.opposite(self) -> Direction { Direction.all[3 - Int(self)] }
+
+// A move that captures nothing.
+data Step { from: Square, to: Square, direction: Direction, distance: Int }
+
+fn Step.move(self) -> Move { Move { from: @from, to: @to } }
+
+fn Step.reversed(self) -> Step {
+  Step { ..self, from: @to, to: @from, direction: @direction.opposite() }
+}
 
 pub type Board {
   pub readonly rules: Rules,
@@ -63,6 +72,14 @@ pub fn Board.new(size: BoardSize, rules: Rules = :simple) -> Board {
 
 pub fn Board.square_count(self) -> Size { @neighbors.size }
 
+pub fn Board.all_squares(self) -> Squares { only(@square_count()) - 1 }
+
+// The mover's far row.
+pub fn Board.top_row(self) -> Squares { only(@far_row_size) - 1 }
+
+// The waiter's far row.
+pub fn Board.bottom_row(self) -> Squares { @turned(@top_row()) }
+
 pub fn only(square: Square) -> Squares { u64(1) << square }
 
 pub fn has(squares: Squares, square: Square) -> Bool { squares & only(square) != 0 }
@@ -76,12 +93,19 @@ pub inline fn each_square(squares: Squares, visit: fn(Square)) {
   }
 }
 
+// One of the mover's pieces has gone to another square, and nothing else has changed.
+fn Position.shifted(self, from: Square, to: Square) -> Position {
+  men = if has(@men, from) { (@men & ~only(from)) | only(to) } else { @men }
+  Position { ..self, mover: (@mover & ~only(from)) | only(to), men }
+}
+
 // The position that the opponent faces after a move.
 pub fn Board.after(self, position: Position, move: Move) -> Position {
-  var men = position.men & ~only(move.from) & ~move.taken
-  if has(position.men, move.from) and not @crowns(position, move) { men |= only(move.to) }
-  mover = (position.mover & ~only(move.from)) | only(move.to)
-  @from_across(Position { mover, waiter: position.waiter & ~move.taken, men })
+  var next = position.shifted(move.from, move.to)
+  next.waiter &= ~move.taken
+  next.men &= ~move.taken
+  if @crowns(position, move) { next.men &= ~only(move.to) }
+  @from_across(next)
 }
 
 // Only where a move ends counts, so a man can pass through the far row and stay a man.
@@ -116,7 +140,7 @@ pub fn Board.flying_kings(self, position: Position) -> Squares {
 pub fn Board.moves(self, position: Position) -> List<Move> {
   var moves = @captures(position)
   if moves.is_empty() {
-    @each_step(position, position.mover, (from, _, to) => moves.push(Move { from, to }))
+    @each_step(position, :forward, step => moves.push(step.move()))
   }
 
   moves
@@ -126,44 +150,68 @@ pub fn Board.moves(self, position: Position) -> List<Move> {
 pub fn Board.legal_steps(self, position: Position) -> Steps {
   var steps = Steps {}
   if @must_capture(position) { return steps }
-  @each_step(position, position.mover, (from, direction, _) => {
-    steps.add(step_id(position.mover, from, direction))
-  })
-
+  @each_step(position, :forward, step => steps.add(@step_id(position, step)))
   steps
 }
 
-// Each position that leads to this one by a legal step, with that step.
-pub fn Board.predecessors(self, position: Position) -> List<(Position, StepId)> {
+// Each legal step that crowns a man, with the position that it leads to.
+pub fn Board.crownings(self, position: Position) -> List<(Position, StepId)> {
   var found = List<(Position, StepId)>()
-  @each_step(position, position.waiter, (now_on, back, came_from) => {
-    mover = (position.waiter & ~only(now_on)) | only(came_from)
-    earlier = Position { mover, waiter: position.mover }
-    if not @must_capture(earlier) {
-      found.push((earlier, step_id(mover, came_from, back.opposite())))
+  if position.mover & position.men == 0 { return found }
+  @each_step(position, :forward, step => {
+    if @crowns(position, step.move()) and not @must_capture(position) {
+      found.push((@after(position, step.move()), @step_id(position, step)))
     }
   })
 
   found
 }
 
-// A step's id is four times its piece's place among the mover's pieces, plus its direction.
-fn step_id(mover: Squares, from: Square, direction: Direction) -> StepId {
-  u8(4 * (mover & (only(from) - 1)).count_ones() + Int(direction))
+// Each position that leads to this one by a legal step that doesn't crown, with that step.
+pub fn Board.predecessors(self, position: Position) -> List<(Position, StepId)> {
+  var found = List<(Position, StepId)>()
+  later = @from_across(position)
+  @each_step(later, :backward, back => {
+    earlier = later.shifted(back.from, back.to)
+    if not @must_capture(earlier) { found.push((earlier, @step_id(earlier, back.reversed()))) }
+  })
+
+  found
 }
 
-// Visits each way for one of these pieces to go to a free square without capturing.
-inline fn Board.each_step(
-  self,
-  position: Position,
-  pieces: Squares,
-  visit: fn(Square, Direction, Square),
-) {
-  each_square(pieces, from => {
+// A piece has at most two steps along one diagonal, and a flying king at most nine.
+const short_span = 2
+const long_span = 9
+
+// Each of the mover's pieces in turn has a span of ids for each of its two diagonals. Steps up the
+// board count from the start of a span, and steps down it from the end.
+fn Board.step_id(self, position: Position, step: Step) -> StepId {
+  flying = @flying_kings(position)
+  before = position.mover & (only(step.from) - 1)
+  first =
+    2 * (short_span * (before & ~flying).count_ones() + long_span * (before & flying).count_ones())
+  span = if has(flying, step.from) { long_span } else { short_span }
+  place = if step.direction.down < 0 { step.distance - 1 } else { span - step.distance }
+  u8(first + step.direction.diagonal * span + place)
+}
+
+// Which way the mover's men go. They go backward when a step is being undone.
+table Heading | down: Int {
+  forward     | -1
+  backward    | 1
+}
+
+// Visits each way for one of the mover's pieces to go to a free square without capturing.
+inline fn Board.each_step(self, position: Position, heading: Heading, visit: fn(Step)) {
+  each_square(position.mover, from => {
     flies = has(@flying_kings(position), from)
     for direction in Direction.all {
-      if has(position.men, from) and direction.down > 0 { continue }
-      @each_landing(position, from, direction, flies, to => visit(from, direction, to))
+      if has(position.men, from) and direction.down != heading.down { continue }
+      var distance = 0
+      @each_landing(position, from, direction, flies, to => {
+        distance += 1
+        visit(Step { from, to, direction, distance })
+      })
     }
   })
 }

@@ -81,13 +81,15 @@ fn expect_same_moves(board: Board, grid: Grid, setup: Setup) {
     == Set.of(grid.successors(setup).map(position_of))
 }
 
+const small_games = [
+  (Rules.simple, 4, 8),
+  (Rules.simple, 5, 4),
+  (Rules.international, 4, 5),
+  (Rules.international, 5, 3),
+]
+
 test "the moves are the model's, in every position of the small boards" {
-  (rules, size, pieces) = each(
-    (Rules.simple, 4, 8),
-    (Rules.simple, 5, 4),
-    (Rules.international, 4, 5),
-    (Rules.international, 5, 3),
-  )
+  (rules, size, pieces) = each(small_games)
   board = Board.new(size, rules)
   grid = grid_for(size, rules)
   for setup in grid.setups(pieces) { expect_same_moves(board, grid, setup) }
@@ -120,10 +122,10 @@ fn with_men(grid: Grid, setup: Setup, are_men: [Bool]) -> Setup {
   Setup { ..setup, men: men.sorted() }
 }
 
-test "going backward finds each legal step exactly once, under its own id" {
-  (size, pieces) = each((4, 8), (5, 4))
-  board = Board.new(size)
-  positions = Grid.new(size).setups(pieces).map(position_of)
+test "going backward or crowning finds each legal step exactly once, under its own id" {
+  (rules, size, pieces) = each(small_games)
+  board = Board.new(size, rules)
+  positions = grid_for(size, rules).setups(pieces).map(position_of)
   var found = Map<Position, Steps>()
   for position in positions {
     for (earlier, step) in board.predecessors(position) {
@@ -135,8 +137,13 @@ test "going backward finds each legal step exactly once, under its own id" {
   }
 
   for position in positions {
-    steps = board.legal_steps(position)
-    expect steps == (found.get(position) else Steps {})
+    var steps = copy found.get(position) else Steps {}
+    for (_, step) in board.crownings(position) {
+      expect not steps.has(step)
+      steps.add(step)
+    }
+
+    expect steps == board.legal_steps(position)
     expect steps.count() == board.moves(position).count(move => move.taken == 0)
   }
 }
@@ -165,18 +172,29 @@ test "each step is found again from where it leads, on boards of any size" (
   size: BoardSize,
   movers: Side,
   waiters: Side,
+  are_men: [Bool; 50],
 ) {
-  board = Board.new(size)
-  mover = Set.of(movers.map(place => place % board.square_count()))
-  waiter = Set.of(waiters.map(place => place % board.square_count())).difference(mover)
-  position = position_of(Setup { mover: mover.keys(), waiter: waiter.keys() })
+  rules = each(Rules.all)
+  position = position_of(scattered(grid_for(size, rules), movers, waiters, are_men))
+  expect_steps_found(Board.new(size, rules), position)
+}
 
+test "seven flying kings have an id for each of their steps" {
+  (board, position) =
+    (Board.new(10, :international), international("K7,K9,K19,K21,K39,K42,K45", "5"))
+  expect board.legal_steps(position).count() > 64
+  expect_steps_found(board, position)
+}
+
+fn expect_steps_found(board: Board, position: Position) {
   var found = Steps {}
   for move in board.moves(position).filter(move => move.taken == 0) {
-    ways_back =
-      board.predecessors(board.after(position, move)).filter(((earlier, _)) => earlier == position)
-    expect ways_back.size == 1 and not found.has(ways_back[0].1)
-    found.add(ways_back[0].1)
+    next = board.after(position, move)
+    ways_back = board.predecessors(next).filter(((earlier, _)) => earlier == position)
+    crownings = board.crownings(position).filter(((crowned, _)) => crowned == next)
+    [(_, step)] = (ways_back + crownings) else panic("a step wasn't found exactly once")
+    expect not found.has(step) and crownings.is_empty() != board.crowns(position, move)
+    found.add(step)
   }
 
   expect found == board.legal_steps(position)

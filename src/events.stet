@@ -25,7 +25,7 @@ fn slice_events(plan: Plan, id: SliceId, before: Solver, after: Solver) -> List<
   if notice.owner != after.me { return [] }
 
   var events = List<Text>()
-  name = "{plan.table_of(id).name()}/{id % plan.slices_per_table}"
+  name = "{plan.table_of(id).name(plan.board.rules)}/{id % plan.slices_per_table}"
   if before.holdings[id] is :unstarted and after.holdings[id] is not :unstarted {
     events.push("starts {name}")
   }

@@ -93,7 +93,7 @@ pub proof fn steps_add_up(first: History, second: History, third: History) {
   claim third.follows(first)
 }
 
-// Every slice of every table that this slice's captures reach is finished.
+// Every slice of every table that this slice's crownings or captures reach is finished.
 pub spec fn History.may_start(self, id: Int) -> Bool {
   opaque
 

@@ -1,7 +1,8 @@
 // One computer's copies of the slices that are finished.
 import ./board { Move, Position }
+import ./material { Table }
 import ./outcome { Outcome, judge, keeps }
-import ./plan { Plan, SliceId, Table }
+import ./plan { Plan, SliceId }
 
 // A finished slice, with an outcome for each of its positions.
 pub type Page = Frozen<List<Outcome>>
@@ -27,7 +28,8 @@ pub spec fn Library.has_all_of(self, earlier: Library) -> Bool {
 
 pub fn Library.is_complete(self) -> Bool { @pages.all(page => page is not none) }
 
-// Says whether all the tables that this one's captures reach are here, down to their last slice.
+// Says whether all the tables that this one's crownings or captures reach are here, down to their
+// last slice.
 pub fn Library.is_ready_for(self, plan: Plan, table: Table) -> Bool {
   claim result == every slice in 0..plan.slice_count() {
     if table.reaches(plan.table_of(slice)) { @has(slice) }

@@ -1,8 +1,9 @@
 // Checks the finished tables, and writes them as tab-separated text. White is always to move.
 import ./board { Move, Position, Squares, each_square }
 import ./library { Library }
+import ./material { Table }
 import ./outcome { Outcome }
-import ./plan { Plan, Table }
+import ./plan { Plan }
 
 // Every entry of every table is what its moves make it.
 pub spec fn is_consistent(plan: Plan, library: Library) -> Bool {
@@ -64,7 +65,7 @@ fn summary_line(plan: Plan, library: Library, table: Table) -> Text {
     if outcome.plies() is some(plies) { longest = max(longest, Int(plies)) }
   }
 
-  "{table.name()}\t{plan.table_size(table)}\t{wins}\t{losses}\t{draws}\t{longest}\n"
+  "{table.name(plan.board.rules)}\t{plan.table_size(table)}\t{wins}\t{losses}\t{draws}\t{longest}\n"
 }
 
 pub fn position_text(position: Position) -> Text {

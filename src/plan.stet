@@ -1,30 +1,12 @@
 // The layout of the job, which every computer knows beforehand: what tables there are, how their
 // positions are numbered, and how each is cut into slices.
-import ./board { Board, BoardSize, Position, Squares, each_square, has, only }
+import ./board { Board, BoardSize, Position, Rules }
+import ./material { Side, Table }
+import ./numbering
 
 // Each side needs a piece, and eight fill the smallest board.
 pub type PieceCount = Int where 2 <= it <= 8
 pub type SliceCount = Int where 1 <= it <= 65_535
-
-// A table has every position with these two numbers of pieces, with either side to move.
-pub data Table { stronger: Int, weaker: Int } where 1 <= weaker <= stronger <= 7
-
-fn Table.of_sides(movers: Int, waiters: Int) -> Table {
-  Table { stronger: max(movers, waiters), weaker: min(movers, waiters) }
-}
-
-pub fn Table.name(self) -> Text { "{@stronger}v{@weaker}" }
-
-// Says whether captures can lead from this table to another, in one move or in several.
-pub fn Table.reaches(self, other: Table) -> Bool {
-  other != self and other.stronger <= @stronger and other.weaker <= @weaker
-}
-
-// Whichever side captures, and however many it takes, the table that it lands in is waited for.
-pub proof fn captures_are_reached(movers: Int, waiters: Int, survivors: Int) {
-  require 1 <= movers <= 7, 1 <= survivors < waiters <= 7
-  claim Table.of_sides(movers, waiters).reaches(Table.of_sides(movers, survivors))
-}
 
 // Slices are numbered through all of the tables, in order.
 pub type SliceId = Size
@@ -41,14 +23,31 @@ pub type Plan {
     every before in 0..at { @tables[before] != table }
   }
 
-// Plans every table with up to this many pieces, smallest first.
-pub fn Plan.new(size: BoardSize, pieces: PieceCount, slices_per_table: SliceCount) -> Plan {
+// Plans every table with up to this many pieces, smallest first, and then with most kings first.
+pub fn Plan.new(
+  size: BoardSize,
+  pieces: PieceCount,
+  slices_per_table: SliceCount,
+  rules: Rules = :simple,
+) -> Plan {
   var tables = List<Table>()
   for total in 2..=pieces {
-    for weaker in 1..=total / 2 { tables.push(Table { stronger: total - weaker, weaker }) }
+    for fewer in 1..=total / 2 {
+      for one in sides_with(total - fewer, rules) {
+        // Two sides with as many pieces come up both ways round.
+        for other in sides_with(fewer, rules) { tables.push_unique(Table.of_sides(one, other)) }
+      }
+    }
   }
 
-  Plan { board: Board.new(size), tables, slices_per_table }
+  Plan { board: Board.new(size, rules), tables, slices_per_table }
+}
+
+fn sides_with(pieces: Int, rules: Rules) -> List<Side> {
+  match rules {
+    :simple => [Side { kings: pieces }]
+    :international => List.filled_by(pieces + 1, men => Side { kings: pieces - men, men })
+  }
 }
 
 pub fn Plan.slice_count(self) -> Size { @tables.size * @slices_per_table }
@@ -62,7 +61,7 @@ pub spec fn Plan.table_number(self, slice: Int) -> Int {
   slice / @slices_per_table
 }
 
-// The first slice's table has captures that lead to the second's.
+// The first slice's table has crownings or captures that lead to the second's.
 pub spec fn Plan.waits_for(self, slice: Int, other: Int) -> Bool {
   opaque
 
@@ -87,12 +86,10 @@ pub fn Plan.slice_size(self, slice: SliceId) -> Size {
 }
 
 pub fn Plan.address_of(self, position: Position) -> Address {
-  movers = position.mover.count_ones()
-  waiters = position.waiter.count_ones()
-  table = Table.of_sides(movers, waiters)
-  waiter_choices = choose(@board.square_count() - movers, waiters)
-  first = if movers < waiters { @placements(table) } else { 0 }
-  index = first + rank(position.mover, 0) * waiter_choices + rank(position.waiter, position.mover)
+  (mover, waiter) = (Side.of(position, position.mover), Side.of(position, position.waiter))
+  table = Table.of_sides(mover, waiter)
+  first = if waiter.is_stronger_than(mover) { @placements(table) } else { 0 }
+  index = first + numbering.number_of(@board, position, mover, waiter)
   Address {
     slice: @first_slice(table) + index % @slices_per_table,
     offset: index / @slices_per_table,
@@ -109,63 +106,14 @@ pub fn Plan.nth_position(self, table: Table, index: Size) -> Position {
   require index < @table_size(table)
 
   placements = @placements(table)
-  (movers, waiters) = if index < placements {
-    (table.stronger, table.weaker)
+  if index < placements {
+    numbering.position(@board, table.stronger, table.weaker, index)
   } else {
-    (table.weaker, table.stronger)
+    numbering.position(@board, table.weaker, table.stronger, index - placements)
   }
-
-  squares = @board.square_count()
-  waiter_choices = choose(squares - movers, waiters)
-  mover = unrank(index % placements / waiter_choices, movers, squares, 0)
-  Position { mover, waiter: unrank(index % waiter_choices, waiters, squares, mover) }
 }
 
-// The number of ways to set out a table's pieces, for one side to move.
+// The number of ways to set out a table's pieces, which is the same whichever side is to move.
 fn Plan.placements(self, table: Table) -> Size {
-  squares = @board.square_count()
-  choose(squares, table.stronger) * choose(squares - table.stronger, table.weaker)
-}
-
-// Numbers a set of squares among the sets of its size that avoid the occupied squares, by the
-// combinatorial number system.
-fn rank(squares: Squares, occupied: Squares) -> Int {
-  var total = 0, seen = 0
-  each_square(squares, square => {
-    seen += 1
-    total += choose(square - (occupied & (only(square) - 1)).count_ones(), seen)
-  })
-
-  total
-}
-
-fn unrank(number: Int, pieces: Int, square_count: Int, occupied: Squares) -> Squares {
-  var squares: Squares = 0, rest = number, unplaced = pieces
-  var free_below = square_count - occupied.count_ones()
-  for square in reverse 0..square_count {
-    if unplaced == 0 { break }
-    if has(occupied, square) { continue }
-    free_below -= 1
-    if choose(free_below, unplaced) <= rest {
-      rest -= choose(free_below, unplaced)
-      unplaced -= 1
-      squares |= only(square)
-    }
-  }
-
-  squares
-}
-
-const binomials = pascals_triangle()
-
-fn choose(n: Int, k: Int) -> Int { binomials[n][k] }
-
-// It has a row for up to 50 squares, and a column for up to 7 pieces.
-fn pascals_triangle() -> [[Int; 8]; 51] {
-  var rows = [[1, 0, 0, 0, 0, 0, 0, 0]; 51]
-  for n in 1..rows.size {
-    for k in 1..8 { rows[n][k] = rows[n - 1][k - 1] + rows[n - 1][k] }
-  }
-
-  rows
+  numbering.count(@board, table.stronger, table.weaker)
 }

@@ -1,7 +1,25 @@
-import ./expected { position_of }
-import ./model { Grid }
+import ./expected { grid_for, position_of }
 
-expect Plan(6, 4, 1).tables.map(table => table.name()) == ["1v1", "2v1", "3v1", "2v2"]
+fn names(pieces: PieceCount, rules: Rules) -> Text {
+  Plan(6, pieces, 1, rules).tables.map(table => table.name(rules)).join(" ")
+}
+
+expect names(4, :simple) == "1v1 2v1 3v1 2v2"
+expect names(3, :international) == "KvK KvM MvM KKvK KKvM KMvK KMvM MMvK MMvM"
+expect names(4, :international).ends_with("MMMvM KKvKK KKvKM KKvMM KMvKM KMvMM MMvMM")
+
+test "jobs have as many positions as the owner counted" {
+  expect Plan(10, 4, 1, :international).position_count() == 42_786_345
+  expect Plan(10, 5, 1, :international).position_count() == 1_613_387_095
+}
+
+test "each position is in the table that the model names" {
+  plan = Plan(4, 5, 1, :international)
+  for setup in grid_for(4, :international).setups(5) {
+    table = plan.table_of(plan.address_of(position_of(setup)).slice)
+    expect table.name(:international) == setup.table_name()
+  }
+}
 
 fn positions_in(plan: Plan, slice: SliceId) -> List<Position> {
   List.filled_by(plan.slice_size(slice), offset => plan.position_at(Address { slice, offset }))
@@ -9,8 +27,14 @@ fn positions_in(plan: Plan, slice: SliceId) -> List<Position> {
 
 test "the slices hold every position exactly once" {
   // With 60 slices, the smallest table leaves some of them empty.
-  (size, pieces, slices) = each((4, 8, 1), (4, 3, 60), (5, 4, 7))
-  plan = Plan(size, pieces, slices)
+  (rules, size, pieces, slices) = each(
+    (Rules.simple, 4, 8, 1),
+    (Rules.simple, 4, 3, 60),
+    (Rules.simple, 5, 4, 7),
+    (Rules.international, 4, 8, 3),
+    (Rules.international, 5, 3, 100),
+  )
+  plan = Plan(size, pieces, slices, rules)
   var listed = List<Position>()
   for slice in 0..plan.slice_count() {
     for offset, position in positions_in(plan, slice) {
@@ -19,7 +43,7 @@ test "the slices hold every position exactly once" {
     }
   }
 
-  setups = Grid(size).setups(pieces)
+  setups = grid_for(size, rules).setups(pieces)
   expect listed.size == setups.size and plan.position_count() == setups.size
   expect Set.of(listed) == Set.of(setups.map(position_of))
 }
@@ -30,7 +54,7 @@ test "an address leads to a position and back, in tables of any size" (
   slice_choice: Size,
   offset_choice: Size,
 ) {
-  plan = Plan(size, 8, slices)
+  plan = Plan(size, 8, slices, each(Rules.all))
   slice = slice_choice % plan.slice_count()
   if plan.slice_size(slice) == 0 { return }
   for offset in [offset_choice % plan.slice_size(slice), plan.slice_size(slice) - 1] {
@@ -39,15 +63,16 @@ test "an address leads to a position and back, in tables of any size" (
   }
 }
 
-test "a step stays in its table, and a capture leads to one that the table reaches" {
-  plan = Plan(5, 5, 1)
+test "a step stays in its table, and a crowning or a capture leads to one that it reaches" {
+  plan = each(Plan(5, 5, 1), Plan(4, 6, 1, :international))
   for slice, table in plan.tables {
     for position in positions_in(plan, slice) {
       for move in plan.board.moves(position) {
         next = plan.board.after(position, move)
         if next.mover == 0 { continue }
         next_table = plan.table_of(plan.address_of(next).slice)
-        expect if move.taken == 0 { next_table == table } else { table.reaches(next_table) }
+        stays = move.taken == 0 and not plan.board.crowns(position, move)
+        expect if stays { next_table == table } else { table.reaches(next_table) }
       }
     }
   }

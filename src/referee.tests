@@ -3,9 +3,10 @@
 import ./board { Position }
 import ./cluster { Cluster }
 import ./expected { model_outcomes, position_of }
+import ./material { Side, Table }
 import ./model { Grid }
 import ./outcome { Outcome, Plies }
-import ./plan { Address, Plan, SliceId, Table }
+import ./plan { Address, Plan, SliceId }
 import ./slice { Batch, Slice }
 import ./solver { Parcel }
 
@@ -116,9 +117,9 @@ fn expect_smaller_tables_complete(cluster: Cluster, truth: Truth, started: Slice
   plan = cluster.job.plan
   for position in positions_in(plan, started) {
     for next in truth.successors[position] {
-      (movers, waiters) = (next.mover.count_ones(), next.waiter.count_ones())
-      if movers == 0 or movers == position.waiter.count_ones() { continue }
-      reached = Table { stronger: max(movers, waiters), weaker: min(movers, waiters) }
+      if next.mover == 0 { continue }
+      reached = Table.of_sides(Side.of(next, next.mover), Side.of(next, next.waiter))
+      if reached == plan.table_of(started.id) { continue }
       expect slices_of(plan, reached).all(id => is_finished(cluster, id))
     }
   }

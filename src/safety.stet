@@ -135,7 +135,8 @@ proof fn table_has_ended(cluster: Cluster, id: SliceId) {
   }
 }
 
-// Rule 5. Once any computer has started a slice, each slice that its captures reach is finished.
+// Rule 5. Once any computer has started a slice, each slice that its crownings or captures reach
+// is finished.
 pub proof fn no_table_starts_early(cluster: Cluster, id: SliceId, smaller: SliceId, node: NodeId) {
   require id < cluster.job.plan.slice_count(), smaller < cluster.job.plan.slice_count()
   require cluster.job.plan.table_of(id).reaches(cluster.job.plan.table_of(smaller))

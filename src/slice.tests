@@ -1,5 +1,5 @@
 import ./expected { expect_outcomes, model_outcomes }
-import ./plan { Table }
+import ./material { Table }
 import ./rounds { next_step }
 
 // Solves a table with no network between its slices, and delivers every batch twice.
