@@ -11,8 +11,8 @@ pub fn position_of(setup: Setup) -> Position {
 
 pub fn grid_for(size: Int, rules: Rules) -> Grid { Grid(size, rules is :international) }
 
-pub fn model_outcomes(size: Int, pieces: Int) -> Map<Position, Outcome> {
-  grid = Grid(size)
+pub fn model_outcomes(size: Int, pieces: Int, rules: Rules = :simple) -> Map<Position, Outcome> {
+  grid = grid_for(size, rules)
   lengths = grid.solve(pieces)
   Map.of(grid.setups(pieces), setup => (position_of(setup), outcome_of(lengths.get(setup))))
 }

@@ -1,10 +1,9 @@
 // Watches a simulation from outside, where it sees every disk and every message at once, as no
 // computer can. After each tick it checks the rules in NOTES.md that are about the run.
-import ./board { Position }
+import ./board { Position, Rules }
 import ./cluster { Cluster }
-import ./expected { model_outcomes, position_of }
+import ./expected { grid_for, model_outcomes, position_of }
 import ./material { Side, Table }
-import ./model { Grid }
 import ./outcome { Outcome, Plies }
 import ./plan { Address, Plan, SliceId }
 import ./slice { Batch, Slice }
@@ -13,13 +12,13 @@ import ./solver { Parcel }
 // What the model says about a game.
 pub data Truth { outcomes: Map<Position, Outcome>, successors: Map<Position, List<Position>> }
 
-pub fn Truth.new(size: Int, pieces: Int) -> Truth {
-  grid = Grid(size)
+pub fn Truth.new(size: Int, pieces: Int, rules: Rules = :simple) -> Truth {
+  grid = grid_for(size, rules)
   successors = Map.of(grid.setups(pieces), setup => {
     (position_of(setup), grid.successors(setup).map(position_of))
   })
 
-  Truth { outcomes: model_outcomes(size, pieces), successors }
+  Truth { outcomes: model_outcomes(size, pieces, rules), successors }
 }
 
 pub type Referee {

@@ -1,8 +1,9 @@
 // How the slices of a table keep in step, with nobody in charge.
 //
-// In round n, each slice announces its positions that are decided in n plies. It reports the round
-// once all of those findings are acknowledged, and goes on once every slice has reported. A report
-// stays true forever, so it's safe to act on one that's late or repeated.
+// In round n, each slice announces its positions that are decided in n plies, and its crownings
+// that lead to such a position. It reports the round once all of those findings are acknowledged,
+// and goes on once every slice has reported. A report stays true forever, so it's safe to act on
+// one that's late or repeated.
 import ./outcome { Plies }
 
 // A slice is idle if it had nothing to announce, in that round or in a later one.

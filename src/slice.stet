@@ -12,6 +12,11 @@ import ./step_set { StepId }
 // Tells the position at this offset that one of its steps leaves the opponent with `reply`.
 pub data Finding { offset: Size, step: StepId, reply: Outcome }
 
+// It's announced in this round or a later one. A draw never is, so its step stays unresolved.
+pub fn Finding.is_due_from(self, round: Plies) -> Bool {
+  @reply.plies() is some(plies) and plies >= round
+}
+
 // A slice sends each other slice at most one batch in a round.
 pub data BatchId { from: SliceId, to: SliceId, round: Plies }
 pub data Batch { id: BatchId, findings: Frozen<List<Finding>> }
@@ -19,6 +24,10 @@ pub data Batch { id: BatchId, findings: Frozen<List<Finding>> }
 pub type Slice {
   pub readonly id: SliceId,
   pub readonly cells: Frozen<Cells>,
+
+  // A crowning leads to a finished table, so its finding is known from the start. It still waits
+  // for its round, since a step that doesn't crown may turn out to win sooner or to lose later.
+  pub readonly crownings: Frozen<List<Finding>>,
   pub readonly round: Plies = 0,
   pub readonly is_idle: Bool = false,
 
@@ -41,17 +50,21 @@ pub fn Slice.start(plan: Plan, id: SliceId, library: Library) -> Slice {
   claim result.id == id and result.round == 0 and result.is_free_to_go
   claim result.has_just_announced(plan) and result.has_made_nothing_up(plan)
 
-  var cells = Cells()
+  var cells = Cells(), crownings = List<Finding>()
   for offset in 0..plan.slice_size(id) {
-    cells.push(first_cell(plan, library, plan.position_at(Address { slice: id, offset })))
+    position = plan.position_at(Address { slice: id, offset })
+    cells.push(first_cell(plan, library, position))
+    for (crowned, step) in plan.board.crownings(position) {
+      crownings.push(Finding { offset, step, reply: library.outcome(plan, crowned) })
+    }
   }
 
-  var slice = Slice { id, cells: Frozen.of(cells) }
+  var slice = Slice { id, cells: Frozen.of(cells), crownings: Frozen.of(crownings) }
   slice.announce(plan)
   slice
 }
 
-// Capturing is compulsory, so a position's moves either all stay in its table or all leave it.
+// Capturing is compulsory, so a position's moves are either all steps or all captures.
 fn first_cell(plan: Plan, library: Library, position: Position) -> Cell {
   steps = plan.board.legal_steps(position)
   if not steps.is_empty() { return Cell.waiting_for(steps) }
@@ -228,7 +241,8 @@ pub spec fn Slice.has_made_nothing_up(self, plan: Plan) -> Bool {
   }
 }
 
-// Queues a finding for each step into a position that's decided in as many plies as the round.
+// Queues a finding for each step into a position that's decided in as many plies as the round,
+// whether that's one of this slice's positions or where one of its crownings leads.
 fn Slice.announce(edit self, plan: Plan) {
   proved require @outbox.is_empty()
   claim @id == old @id and @round == old @round and identical(@cells, old @cells)
@@ -258,7 +272,9 @@ fn Slice.announce(edit self, plan: Plan) {
     gather(findings_about(plan, Address { slice: @id, offset }, reply), edit by_slice)
   }
 
-  @is_idle = is_idle
+  due = @crownings.filter(crowning => crowning.reply.plies() == @round)
+  gather(due.map(crowning => (@id, crowning)), edit by_slice)
+  @is_idle = is_idle and not @crownings.any(crowning => crowning.is_due_from(@round))
   @outbox = into_batches(plan, @id, @round, by_slice)
 }
 

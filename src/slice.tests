@@ -1,3 +1,4 @@
+import ./board { Rules }
 import ./expected { expect_outcomes, model_outcomes }
 import ./material { Table }
 import ./rounds { next_step }
@@ -25,11 +26,28 @@ fn solve_in_lockstep(plan: Plan, table: Table, edit library: Library) {
 }
 
 test "slices that work backward agree with the model, which works forward" {
-  (size, pieces, slices) = each((4, 8, 3), (5, 4, 1), (6, 3, 5))
-  plan = Plan(size, pieces, slices)
+  (rules, size, pieces, slices) = each(
+    (Rules.simple, 4, 8, 3),
+    (Rules.simple, 5, 4, 1),
+    (Rules.simple, 6, 3, 5),
+    (Rules.international, 4, 5, 3),
+    (Rules.international, 5, 4, 1),
+    (Rules.international, 6, 3, 5),
+  )
+  plan = Plan(size, pieces, slices, rules)
   var library = Library(plan)
   for table in plan.tables { solve_in_lockstep(plan, table, edit library) }
-  expect_outcomes(plan, library, model_outcomes(size, pieces))
+  expect_outcomes(plan, library, model_outcomes(size, pieces, rules))
+}
+
+test "a table isn't ready until the tables that its crownings reach are here" {
+  plan = Plan(4, 2, 1, :international)
+  var library = Library(plan)
+  for id in 0..3 {
+    // The tables are KvK, KvM and MvM.
+    expect plan.tables.count(table => library.is_ready_for(plan, table)) == id + 1
+    library.add(id, Frozen.of([]))
+  }
 }
 
 test "a table isn't ready while one slice of a smaller table is missing" {
