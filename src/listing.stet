@@ -1,5 +1,5 @@
 // Checks the finished tables, and writes them as tab-separated text. White is always to move.
-import ./board { Move, Position, Squares, each_square }
+import ./board { Board, Move, Position, Squares, each_square, has }
 import ./library { Library }
 import ./material { Table }
 import ./outcome { Outcome }
@@ -40,7 +40,8 @@ pub fn write_positions<E>(plan: Plan, library: Library, write: fn([u8]) fails E)
     for index in 0..plan.table_size(table) {
       position = plan.nth_position(table, index)
       answer = library.look_ahead(plan, position)
-      write("{position_text(position)}\t{outcome_text(answer.outcome)}\t{move_text(answer.move)}\n")
+      pieces = position_text(plan.board, position)
+      write("{pieces}\t{outcome_text(answer.outcome)}\t{move_text(answer.move)}\n")
     }
   }
 }
@@ -68,8 +69,10 @@ fn summary_line(plan: Plan, library: Library, table: Table) -> Text {
   "{table.name(plan.board.rules)}\t{plan.table_size(table)}\t{wins}\t{losses}\t{draws}\t{longest}\n"
 }
 
-pub fn position_text(position: Position) -> Text {
-  "{squares_text(position.mover)}\t{squares_text(position.waiter)}"
+// The simple game has one kind of piece, which needs no mark.
+pub fn position_text(board: Board, position: Position) -> Text {
+  kings = board.flying_kings(position)
+  "{squares_text(position.mover, kings)}\t{squares_text(position.waiter, kings)}"
 }
 
 fn outcome_text(outcome: Outcome) -> Text {
@@ -86,10 +89,11 @@ fn move_text(best: Move?) -> Text {
   "{move.from + 1}x{move.to + 1}\t{squares_text(move.taken)}"
 }
 
-fn squares_text(squares: Squares) -> Text {
+fn squares_text(squares: Squares, kings: Squares = 0) -> Text {
   var text = ""
   each_square(squares, square => {
     if not text.is_empty() { text.push(',') }
+    if has(kings, square) { text.push('K') }
     text.add_int(square + 1)
   })
 

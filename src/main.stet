@@ -2,7 +2,7 @@
 import cli
 import io
 import system
-import ./board { BoardSize }
+import ./board { BoardSize, Rules }
 import ./bulletin { NodeCount }
 import ./cluster { Cluster, Conditions }
 import ./events
@@ -25,6 +25,7 @@ claim before Cluster.new(plan, conditions) {
 
 // Solves draughts endgames on simulated computers, and prints each position's result and best move.
 data Options {
+  rules: Rules = :simple,  // the game, where international has men and flying kings
   size: BoardSize = 6,     // the squares along each side of the board
   pieces: PieceCount = 3,  // the most pieces on the board, counting both sides
   nodes: NodeCount = 4,    // how many computers share the work
@@ -42,7 +43,7 @@ data Options {
   max_positions: PositionLimit = 100_000_000,
 }
 
-Options is cli.Cli { verbose as "-v --verbose" }
+Options is cli.Cli { rules as "--rules", verbose as "-v --verbose" }
 
 fn Options.conditions(self) -> Conditions {
   links = Links { loss: @loss, repeats: @repeats, max_delay: @max_delay }
@@ -91,7 +92,7 @@ fn describe_run(cluster: Cluster) -> Text {
 
 fn main() -> u8 {
   options = cli.read<Options>("draughts") catch e { return cli.report(e) }
-  plan = Plan(options.size, options.pieces, options.slices)
+  plan = Plan(options.size, options.pieces, options.slices, options.rules)
   if options.refusal(plan) is some(reason) {
     return io.report(2, "draughts: {system.unquoted_line(reason)}")
   }
@@ -103,7 +104,7 @@ fn main() -> u8 {
 
   library = cluster.machines[0].disk.library
   if listing.find_mistake(plan, library) is some(position) {
-    panic("the tables are wrong at {listing.position_text(position)}")
+    panic("the tables are wrong at {listing.position_text(plan.board, position)}")
   }
 
   io.with_stdout(write => {

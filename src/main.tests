@@ -1,5 +1,6 @@
 // These tests run the real main on a simulated machine.
 import server/scenarios { run_command }
+import ./expected { grid_for }
 import ./model { Grid, Setup }
 
 fn with_tool(scene: fn()) { scenarios.run(main, autostart: false, scene) }
@@ -10,30 +11,43 @@ fn squares(text: Str) -> List<Int> {
   if text == "-" { [] } else { text.split(',').map(square => number(square) - 1) }
 }
 
+// In the international game, a piece with no K before it is a man.
+fn read_setup(rules: Rules, white: Str, black: Str) -> Setup {
+  (mover, waiter) = (squares(white.replace("K", "")), squares(black.replace("K", "")))
+  pieces = "{white},{black}"
+  men = pieces.split(',').filter(piece => not piece.starts_with("K")).map(man => number(man) - 1)
+  if rules is :international { return Setup { mover, waiter, men: men.sorted() } }
+  expect not pieces.contains("K")
+  Setup { mover, waiter }
+}
+
 // Plays a move as it's printed, and returns what the opponent faces.
-fn play(setup: Setup, move: Str, takes: Str) -> Setup {
+fn play(grid: Grid, setup: Setup, move: Str, takes: Str) -> Setup {
   (from, some(to)) = move.cut(if takes == "-" { '-' } else { 'x' }) else panic("not a move: {move}")
   expect setup.mover.has(number(from) - 1)
   expect squares(takes).all(square => setup.waiter.has(square))
-  Setup {
-    mover: setup.waiter.filter(square => not squares(takes).has(square)),
-    waiter: (setup.mover.filter(square => square != number(from) - 1) + [number(to) - 1]).sorted(),
-  }
+  grid.play(setup, number(from) - 1, number(to) - 1, squares(takes))
 }
 
 test "each position is printed once, with the model's result and a legal move that keeps it"
     with scenarios {
-  (size, pieces) = each((4, 8), (5, 3))
-  grid = Grid(size)
+  set_time_limit(120s)
+  (rules, size, pieces) = each(
+    (Rules.simple, 4, 8),
+    (Rules.simple, 5, 3),
+    (Rules.international, 4, 4),
+    (Rules.international, 6, 3),
+  )
+  grid = grid_for(size, rules)
   lengths = grid.solve(pieces)
   with_tool(() => {
-    run = run_command("--size {size} --pieces {pieces} --slices 2")
+    run = run_command("--rules {rules.name} --size {size} --pieces {pieces} --slices 2")
     lines = run.stdout.lines()
     expect run.exit_code == 0 and lines[0] == "white\tblack\tresult\tplies\tmove\ttakes"
     var printed = Set<Setup>()
     for line in lines[1..] {
       [white, black, result, plies, move, takes] = line.split('\t').list() else panic("{line}")
-      setup = Setup { mover: squares(white), waiter: squares(black) }
+      setup = read_setup(rules, white, black)
       printed.add(setup)
       length = lengths.get(setup)
       expect "{result} {plies}" == match length {
@@ -44,7 +58,7 @@ test "each position is printed once, with the model's result and a legal move th
       if grid.successors(setup).is_empty() {
         expect move == "-" and takes == "-"
       } else {
-        next = play(setup, move, takes)
+        next = play(grid, setup, move, takes)
         expect grid.successors(setup).has(next)
         expect lengths.get(next) == length.map(n => n - 1)
       }
@@ -72,11 +86,27 @@ test "the summary counts the positions as the model does" with scenarios {
   })
 }
 
-test "a seed repeats a run, and another seed changes the run but not the tables" with scenarios {
+test "the smallest summaries are the owner's, and the game is simple unless it's chosen"
+    with scenarios {
   with_tool(() => {
-    first = run_command("--size 4 --seed 1")
-    other = run_command("--size 4 --seed 2")
-    expect run_command("--size 4 --seed 1") == first
+    heading = "table\tpositions\twins\tlosses\tdraws\tlongest\n"
+    job = "--size 4 --pieces 2 --summary"
+    simple = run_command("--rules simple {job}")
+    expect simple.stdout == "{heading}1v1\t56\t16\t6\t34\t3\n" and run_command(job) == simple
+
+    tables = "KvK\t56\t14\t2\t40\t3\nKvM\t84\t39\t15\t30\t5\nMvM\t32\t16\t8\t8\t5\n"
+    run = run_command("--rules international {job} --max-positions 172")
+    expect run.exit_code == 0 and run.stdout == heading + tables
+    expect_refused("--rules international {job} --max-positions 171", ["172", "171"])
+  })
+}
+
+test "a seed repeats a run, and another seed changes the run but not the tables" with scenarios {
+  job = "--rules {each(Rules.all).name} --size 4"
+  with_tool(() => {
+    first = run_command("{job} --seed 1")
+    other = run_command("{job} --seed 2")
+    expect run_command("{job} --seed 1") == first
     expect other.stdout == first.stdout and other.stderr != first.stderr
   })
 }
@@ -96,14 +126,18 @@ test "each option sets its own part of the simulation" with scenarios {
 }
 
 test "--verbose tells of every start, finish, crash and handover once" with scenarios {
+  (job, tables) = each(
+    ("--size 4", "1v1 2v1"),
+    ("--size 4 --rules international", "KvK KvM MvM KKvK KKvM KMvK KMvM MMvK MMvM"),
+  )
   with_tool(() => {
-    options = "--size 4 --slices 3 --crashes 5 --handovers 30"
+    options = "{job} --slices 3 --crashes 5 --handovers 30"
     run = run_command("{options} --verbose")
     plain = run_command(options)
     expect run.stdout == plain.stdout and run.stderr.ends_with(plain.stderr)
 
     lines = run.stderr.lines()
-    for name in ["1v1/0", "1v1/1", "1v1/2", "2v1/0", "2v1/1", "2v1/2"] {
+    for name in tables.words().list().flat_map(table => List.filled_by(3, at => "{table}/{at}")) {
       expect lines.count(line => line.ends_with("starts {name}")) == 1
       expect lines.count(line => line.ends_with("declares the draws of {name}")) == 1
     }
@@ -115,8 +149,11 @@ test "--verbose tells of every start, finish, crash and handover once" with scen
   })
 }
 
-test "a number that's out of range is refused" with scenarios {
+test "a number that's out of range is refused, and so is an unknown game" with scenarios {
   option = each(
+    "--rules english",
+    "--rules International",
+    "--rules int",
     "--size 3",
     "--size 11",
     "--pieces 1",
@@ -146,12 +183,14 @@ fn expect_refused(options: Str, mentions: [Str]) {
 test "a job with too many positions is refused" with scenarios {
   with_tool(() => {
     expect_refused("--size 10 --pieces 8", ["150,004,741,950", "100,000,000", "--max-positions"])
+    expect_refused("--rules international --size 10 --pieces 5", ["1,613,387,095", "100,000,000"])
   })
 }
 
 test "a job with too many slices to keep track of is refused" with scenarios {
   with_tool(() => {
     expect_refused("--nodes 8 --slices 62501", ["1,000,016", "1,000,000", "--nodes", "--slices"])
+    expect_refused("--rules international --nodes 8 --slices 13889", ["1,000,008", "1,000,000"])
   })
 }
 
@@ -179,17 +218,22 @@ test "--help lists --max-positions" with scenarios {
   })
 }
 
-// Chooses the occupied squares, and then colors them in every way that gives each side a piece.
-fn count_positions(size: Int, pieces: Int) -> Int {
-  squares = size * size / 2 + size % 2
-  var total = 0, choices = squares
-  for placed in 2..=pieces {
-    choices = choices * (squares - placed + 1) / placed
-    total += choices * (2.pow(placed) - 2)
+// Goes over the squares, and keeps count of the ways to have placed so many white and black pieces.
+fn count_positions(grid: Grid, pieces: Int) -> Int {
+  var ways = Map.of_pairs([((0, 0), 1)])
+  for square in 0..grid.square_count() {
+    for (white, black), count in copy ways {
+      if white + black == pieces { continue }
+      ways.get_or_insert((white + 1, black), 0) += count * (1 + Int(grid.allows_man(square, true)))
+      ways.get_or_insert((white, black + 1), 0) += count * (1 + Int(grid.allows_man(square, false)))
+    }
   }
 
-  total
+  ways.retain(((white, black), _) => white > 0 and black > 0)
+  ways.values().sum()
 }
+
+const table_counts = [[1, 2, 4, 6, 9, 12, 16], [3, 9, 23, 45, 82, 134, 210]]
 
 test "a job of any size is refused, with its numbers, if it's over a limit by any amount" (
   size: BoardSize,
@@ -198,10 +242,12 @@ test "a job of any size is refused, with its numbers, if it's over a limit by an
   slices: SliceCount,
   excess: Size,
 ) with scenarios {
-  positions = count_positions(size, pieces)
+  rules = each(Rules.all)
+  positions = count_positions(grid_for(size, rules), pieces)
   limit = positions - 1 - excess % (positions - 1)
-  tracked = nodes * slices * [1, 2, 4, 6, 9, 12, 16][pieces - 2]
-  job = "--size {size} --pieces {pieces} --nodes {nodes} --slices {slices} --verbose"
+  tracked = nodes * slices * table_counts[Int(rules)][pieces - 2]
+  game = "--rules {rules.name} --size {size} --pieces {pieces}"
+  job = "{game} --nodes {nodes} --slices {slices} --verbose"
   with_tool(() => {
     numbers = [positions.with_commas(), limit.with_commas()]
     expect_refused("{job} --max-positions {limit}", [numbers[0], numbers[1], "--max-positions"])
