@@ -1,8 +1,12 @@
+import ./board { Position, Rules }
 import ./expected { expect_outcomes }
+import ./outcome { Outcome, judge }
 import ./referee { Referee, Truth }
 
 const tiny_game = Truth(4, 4)
 const tiniest_game = Truth(4, 3)
+const tiniest_international_game = Truth(4, 2, :international)
+const international_game = Truth(4, 3, :international)
 
 // Far more than any of these runs needs, so that one that's stuck fails.
 const max_ticks = 100_000
@@ -46,17 +50,60 @@ test "the rules hold, and every computer ends with the model's tables, whatever 
   _ = run_refereed(Plan(4, 4, slices), tiny_game, conditions)
 }
 
+test "the same goes for the international game" (
+  seed: Int,
+  nodes: Few,
+  slices: Few,
+  max_delay: Few,
+  loss: Chance,
+  repeats: Chance,
+  crashes: Rare,
+  handovers: Chance,
+) {
+  set_time_limit(120s)
+  links = Links { loss, repeats, max_delay }
+  conditions = Conditions { nodes, seed, links, crashes, handovers }
+  _ = run_refereed(Plan(4, 3, slices, :international), international_game, conditions)
+}
+
 test "the rules hold through longer games, with many faults of every kind" {
   set_time_limit(120s)
   links = Links { loss: 20, repeats: 50, max_delay: 4 }
   conditions = Conditions { nodes: 3, seed: each(1..=3), links, crashes: 4, handovers: 10 }
-  (plan, truth) = (Plan(6, 3, 5), Truth(6, 3))
+  (rules, size, pieces) = each((Rules.simple, 6, 3), (Rules.international, 4, 4))
+  (plan, truth) = (Plan(size, pieces, 5, rules), Truth(size, pieces, rules))
   var cluster = Cluster(plan, conditions), referee = Referee()
   finish(edit cluster, edit referee, truth)
   traffic = cluster.network.traffic
   expect min(traffic.lost, traffic.repeated) > 500
   expect min(cluster.crash_count, cluster.handover_count()) > 50
   expect referee.mid_round_handovers(plan, truth) > 50
+}
+
+// Counting a crowning in the wrong round, or not at all, would get one of these kinds wrong.
+test "those games have each way for a position's crownings to differ from its other steps" {
+  truth = Truth(4, 4, :international)
+  var pairs = List<(Outcome, Outcome)>()
+  for position, successors in truth.successors {
+    men = (position.mover & position.men).count_ones()
+    crowned = successors.filter(next => (next.waiter & next.men).count_ones() < men)
+    others = successors.filter(next => not crowned.has(next))
+    if crowned.size > 0 and others.size > 0 {
+      pairs.push((best_of(truth, crowned), best_of(truth, others)))
+    }
+  }
+
+  expect pairs.any(pair => pair is (:win(crowning), :win(other)) and crowning < other)
+  expect pairs.any(pair => pair is (:win(crowning), :win(other)) and crowning > other)
+  expect pairs.any(pair => pair is (:loss(crowning), :loss(other)) and crowning < other)
+  expect pairs.any(pair => pair is (:loss(crowning), :loss(other)) and crowning > other)
+  expect pairs.any(pair => pair is (:draw, :loss(_)))
+    and pairs.any(pair => pair is (:loss(_), :draw))
+  expect pairs.any(pair => pair is (:win(_), :draw)) and pairs.any(pair => pair is (:draw, :win(_)))
+}
+
+fn best_of(truth: Truth, successors: [Position]) -> Outcome {
+  judge(successors.map(next => truth.outcomes.get(next) else :loss(0))).outcome
 }
 
 test "a computer hands over one of the slices that are free to go, and nothing if none is" {
@@ -124,8 +171,12 @@ test "the rules hold through a storm of any strength, and the job finishes once 
   onset: Ticks,
 ) {
   set_time_limit(120s)
+  (plan, truth) = each(
+    (Plan(4, 3, slices), tiniest_game),
+    (Plan(4, 2, slices, :international), tiniest_international_game),
+  )
   calm = Conditions { nodes, seed }
-  var cluster = Cluster(Plan(4, 3, slices), calm), referee = Referee()
+  var cluster = Cluster(plan, calm), referee = Referee()
   for tick in 0..onset + 200 {
     if tick == onset {
       cluster.change_weather(Conditions {
@@ -137,11 +188,11 @@ test "the rules hold through a storm of any strength, and the job finishes once 
     }
 
     cluster.tick()
-    referee.watch(cluster, tiniest_game)
+    referee.watch(cluster, truth)
   }
 
   cluster.change_weather(calm)
-  finish(edit cluster, edit referee, tiniest_game)
+  finish(edit cluster, edit referee, truth)
 }
 
 test "the rules hold, and the job finishes, with one fault or one size at an extreme" {
@@ -164,6 +215,7 @@ test "the rules hold, and the job finishes, with one fault or one size at an ext
   )
 
   _ = run_refereed(Plan(4, 3, slices), tiniest_game, conditions)
+  _ = run_refereed(Plan(4, 2, slices, :international), tiniest_international_game, conditions)
 }
 
 type Lag = Int where 1 <= it <= 300

@@ -6,7 +6,7 @@ import ./expected { grid_for, model_outcomes, position_of }
 import ./material { Side, Table }
 import ./outcome { Outcome, Plies }
 import ./plan { Address, Plan, SliceId }
-import ./slice { Batch, Slice }
+import ./slice { Batch, Finding, Slice }
 import ./solver { Parcel }
 
 // What the model says about a game.
@@ -147,14 +147,21 @@ fn Referee.expect_no_finding_left(self, cluster: Cluster, table: Table) {
   for id in ids {
     expect @latest.has(id)
     if only_live_copy(cluster, id) is some(slice) { expect slice.outbox.is_empty() }
+    expect_counted(
+      @latest[id],
+      @latest[id].crownings.filter(crowning => crowning.reply is not :draw),
+    )
   }
 
   for batch in batches_in_flight(cluster) {
-    if not ids.has(batch.id.to) { continue }
-    for finding in batch.findings.value {
-      cell = @latest[batch.id.to].cells.value.cell_at(finding.offset)
-      expect cell.outcome is not none or not cell.is_unresolved(finding.step)
-    }
+    if ids.has(batch.id.to) { expect_counted(@latest[batch.id.to], batch.findings.value) }
+  }
+}
+
+fn expect_counted(slice: Slice, findings: [Finding]) {
+  for finding in findings {
+    cell = slice.cells.value.cell_at(finding.offset)
+    expect cell.outcome is not none or not cell.is_unresolved(finding.step)
   }
 }
 
