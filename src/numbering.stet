@@ -7,7 +7,13 @@ import ./material { Side }
 
 pub fn count(board: Board, mover: Side, waiter: Side) -> Size {
   (for_mover, for_waiter) = king_choices(board, mover, waiter)
-  men_choices(board, mover, waiter, mover.men + 1) * for_mover * for_waiter
+  men = if mover.men + waiter.men == 0 {
+    1
+  } else {
+    men_choices(board, mover, waiter, mover.men + 1)
+  }
+
+  men * for_mover * for_waiter
 }
 
 pub fn number_of(board: Board, position: Position, mover: Side, waiter: Side) -> Size {
@@ -21,9 +27,13 @@ pub fn number_of(board: Board, position: Position, mover: Side, waiter: Side) ->
 pub fn position(board: Board, mover: Side, waiter: Side, number: Size) -> Position {
   (for_mover, for_waiter) = king_choices(board, mover, waiter)
   squares = board.square_count()
-  rest = number / for_waiter
-  var placed = unrank_men(board, mover, waiter, rest / for_mover)
-  placed.mover |= unrank(rest % for_mover, mover.kings, squares, placed.men)
+  var rest = number / for_waiter, placed = Position { mover: 0, waiter: 0 }
+  if mover.men + waiter.men > 0 {
+    placed = unrank_men(board, mover, waiter, rest / for_mover)
+    rest %= for_mover
+  }
+
+  placed.mover |= unrank(rest, mover.kings, squares, placed.men)
   placed.waiter |= unrank(number % for_waiter, waiter.kings, squares, placed.men | placed.mover)
   placed
 }
@@ -95,20 +105,25 @@ fn rank(squares: Squares, occupied: Squares) -> Int {
 }
 
 fn unrank(number: Int, pieces: Int, square_count: Int, occupied: Squares) -> Squares {
-  var squares: Squares = 0, rest = number, unplaced = pieces
-  var free_below = square_count - occupied.count_ones()
-  for square in reverse 0..square_count {
-    if unplaced == 0 { break }
-    if has(occupied, square) { continue }
-    free_below -= 1
-    if choose(free_below, unplaced) <= rest {
-      rest -= choose(free_below, unplaced)
-      unplaced -= 1
-      squares |= only(square)
-    }
+  if pieces == 0 { return 0 }
+
+  // These places count only the free squares. The last piece needs no search.
+  var places: Squares = 0, rest = number, place = square_count - occupied.count_ones()
+  for unplaced in reverse 2..=pieces {
+    while choose(place, unplaced) > rest { place -= 1 }
+    rest -= choose(place, unplaced)
+    places |= only(place)
   }
 
-  squares
+  places |= only(rest)
+
+  // Each occupied square pushes the places from there on along by one.
+  each_square(occupied, square => {
+    below = only(square) - 1
+    places = (places & below) | ((places & ~below) << 1)
+  })
+
+  places
 }
 
 const binomials = pascals_triangle()
