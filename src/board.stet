@@ -42,6 +42,9 @@ pub type Board {
   pub readonly rules: Rules,
   neighbors: List<[Square?; 4]>,
 
+  // For each square, those on which a king there could jump an enemy, if the rest were free.
+  targets: List<Squares>,
+
   // How many dark squares the top row has, and so the bottom one too.
   pub readonly far_row_size: Size,
 }
@@ -67,7 +70,21 @@ pub fn Board.new(size: BoardSize, rules: Rules = :simple) -> Board {
     neighbors.push(around)
   }
 
-  Board { rules, neighbors, far_row_size: size.ceil_div(2) }
+  inner = dark.filter(((row, column)) => 0 < row < size - 1 and 0 < column < size - 1)
+  targets = dark.map(((row, column)) => {
+    var squares: Squares = 0
+    for over in inner {
+      distance = (over.0 - row).abs()
+      in_range = distance == 1 or (distance > 1 and rules is :international)
+      if in_range and distance == (over.1 - column).abs() {
+        squares |= only(dark.find(over) else panic("it's dark"))
+      }
+    }
+
+    squares
+  })
+
+  Board { rules, neighbors, targets, far_row_size: size.ceil_div(2) }
 }
 
 pub fn Board.square_count(self) -> Size { @neighbors.size }
@@ -235,14 +252,15 @@ inline fn Board.each_landing(
 
 fn Board.must_capture(self, position: Position) -> Bool {
   var can_jump = false
-  each_square(position.mover, from => {
-    flies = has(@flying_kings(position), from)
-    if Direction.all.any(direction => @prey(position, from, direction, flies) is not none) {
-      can_jump = true
-    }
-  })
-
+  each_square(position.mover, from => can_jump = can_jump or @can_jump(position, from))
   can_jump
+}
+
+fn Board.can_jump(self, position: Position, from: Square) -> Bool {
+  // This quick test settles most cases.
+  if @targets[from] & position.waiter == 0 { return false }
+  flies = has(@flying_kings(position), from)
+  Direction.all.any(direction => @prey(position, from, direction, flies) is not none)
 }
 
 fn Board.free_neighbor(self, position: Position, from: Square, direction: Direction) -> Square? {
@@ -272,6 +290,7 @@ fn Board.prey(
 // The captures that take the most pieces.
 fn Board.captures(self, position: Position) -> List<Move> {
   var longest = List<Move>()
+  if not @must_capture(position) { return longest }
   each_square(position.mover, from => {
     // The piece is lifted, so that it can come back to the square that it left.
     lifted = Position { ..position, mover: position.mover & ~only(from) }

@@ -13,8 +13,9 @@ import ./slice { Batch, BatchId, Slice, has_counted }
 pub data Parcel { slice: Slice, notice: Notice }
 
 // What this computer has of a slice. A finished one is in the library instead. One that's leaving
-// is not worked on here, and is kept only until it's known to have arrived.
-pub type Holding = nothing | unstarted | working(Slice) | leaving(Parcel)
+// is not worked on here, and is kept only until it's known to have arrived. It's boxed, as every
+// save copies a holding for each slice.
+pub type Holding = nothing | unstarted | working(Slice) | leaving(Box<Parcel>)
 
 pub type Solver {
   pub readonly me: NodeId,
@@ -160,7 +161,7 @@ pub fn Solver.hand_over(edit self, id: SliceId, to: NodeId) {
   notice = Notice { ..current, owner: to, handovers: current.handovers + 1 }
   parcel = Parcel { slice: slice.packed(), notice }
   proof history.packing(@ledger.history, slice, parcel)
-  @holdings[id] = :leaving(parcel)
+  @holdings[id] = :leaving(Box.of(parcel))
   @ledger = proof_only(@ledger.with_holding(id, @holdings[id]))
 }
 
