@@ -66,6 +66,11 @@ pub spec fn Cell.follows(self, earlier: Cell) -> Bool {
   @unresolved.is_within(earlier.unresolved) and (earlier.outcome is none or self == earlier)
 }
 
+pub proof fn following_adds_up(first: Cell, second: Cell, third: Cell) {
+  require second.follows(first), third.follows(second)
+  claim third.follows(first)
+}
+
 test "a position is lost only when its last step is refuted, however often the others are" {
   var cell = Cell.waiting_for(Steps { low: 0b101 })
   for _ in 0..3 { cell.count(0, :win(1)) }

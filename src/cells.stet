@@ -13,6 +13,15 @@ fn StepSets.size(self) -> Size {
   }
 }
 
+fn StepSets.at(self, at: Size) -> Steps {
+  require at < @size()
+
+  match self {
+    :narrow(sets) => Steps { low: sets[at] }
+    :wide(sets) => sets[at]
+  }
+}
+
 pub type Cells { pub readonly outcomes: List<Outcome?> = [], unresolved: StepSets = :narrow([]) }
   claim @outcomes.size == @unresolved.size()
   claim every outcome in @outcomes { outcome is not some(:draw) }
@@ -28,16 +37,13 @@ pub spec fn Cells.list(self) -> [Cell] {
   claim result.size == @outcomes.size
   claim every at in 0..result.size { result[at].outcome == @outcomes[at] }
 
-  range_list(0, @outcomes.size).map(at => @cell_at(at))
+  range_list(0, @outcomes.size).map(at => Cell(@unresolved.at(at), @outcomes[at]))
 }
 
 pub fn Cells.cell_at(self, at: Size) -> Cell {
-  unresolved = match @unresolved {
-    :narrow(sets) => Steps { low: sets[at] }
-    :wide(sets) => sets[at]
-  }
+  claim at < @list().size and result == @list()[at]
 
-  Cell(unresolved, @outcomes[at])
+  Cell(@unresolved.at(at), @outcomes[at])
 }
 
 pub fn Cells.push(edit self, cell: Cell) {

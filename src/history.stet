@@ -34,7 +34,10 @@ pub spec fn Trail.is_sound(self, plan: Plan, id: Int) -> Bool {
   slice.id == id
     and @rounds.size == slice.round + 1
     and (every round, begun in @rounds {
-      begun.id == id and begun.round == round and begun.has_just_announced(plan)
+      begun.id == id
+        and begun.round == round
+        and begun.has_just_announced(plan)
+        and identical(begun.crownings, slice.crownings)
     })
     and slice.is_idle == @rounds[slice.round].is_idle
     and (every batch in slice.outbox { @rounds[slice.round].outbox.has(batch) })

@@ -45,20 +45,24 @@ pub fn Library.outcome(self, plan: Plan, position: Position) -> Outcome {
   page.value[address.offset]
 }
 
+// The outcome that a move leaves the opponent with.
+pub fn Library.reply_to(self, plan: Plan, position: Position, move: Move) -> Outcome {
+  @outcome(plan, plan.board.after(position, move))
+}
+
 // Works out a position from those that its moves lead to, whose pages have to be here.
 pub fn Library.look_ahead(self, plan: Plan, position: Position) -> Answer {
   spec legal = plan.board.moves(position)
   claim (result.outcome is :win(_))
-    == any move in legal { @outcome(plan, plan.board.after(position, move)) is :loss(_) }
+    == any move in legal { @reply_to(plan, position, move) is :loss(_) }
   claim (result.outcome is :loss(_))
-    == every move in legal { @outcome(plan, plan.board.after(position, move)) is :win(_) }
+    == every move in legal { @reply_to(plan, position, move) is :win(_) }
   claim match result.move {
     none => legal.is_empty() and result.outcome == :loss(0)
-    some(move) =>
-      legal.has(move) and keeps(result.outcome, @outcome(plan, plan.board.after(position, move)))
+    some(move) => legal.has(move) and keeps(result.outcome, @reply_to(plan, position, move))
   }
 
   moves = plan.board.moves(position)
-  judgment = judge(moves.map(move => @outcome(plan, plan.board.after(position, move))))
+  judgment = judge(moves.map(move => @reply_to(plan, position, move)))
   Answer { outcome: judgment.outcome, move: judgment.choice.map(choice => moves[choice]) }
 }

@@ -7,7 +7,7 @@ import ./library { Page }
 import ./node { Envelope }
 import ./outcome { Outcome }
 import ./plan { Address, SliceId }
-import ./slice { Batch, Slice, findings_about }
+import ./slice { Batch, Finding, Slice, findings_about }
 import ./solver { Holding, Parcel, Solver }
 
 // Each tick is claimed to be later than the one before, so it's later than all of them.
@@ -67,7 +67,8 @@ spec fn has_draws_beside(cluster: Cluster, id: SliceId) -> Bool {
 }
 
 // Rule 4. Once draws are declared in a table, each of its slices has started, has nothing queued,
-// and holds no result that it has yet to announce. That goes for one that's changing hands too.
+// and holds no result or crowning that it has yet to announce. That goes for one that's changing
+// hands too.
 pub proof fn no_finding_is_queued_at_a_draw(cluster: Cluster, id: SliceId, node: NodeId) {
   require id < cluster.job.plan.slice_count(), node < cluster.machines.size
   require has_draws_beside(cluster, id)
@@ -118,6 +119,29 @@ pub proof fn no_draw_misses_a_finding(
 
   table_has_ended(cluster, decided.slice)
   history.every_result_was_told(cluster.ledger.history, decided, reply)
+}
+
+// The same harm, for the steps that leave the table. Each crowning that a slice has ever held is
+// counted before its table's draws, unless it leads to a draw or its position was decided already.
+pub proof fn no_draw_misses_a_crowning(
+  earlier: Cluster,
+  later: Cluster,
+  id: SliceId,
+  node: NodeId,
+  crowning: Finding,
+) {
+  require later.is_later_than(earlier),
+    id < earlier.job.plan.slice_count(),
+    has_draws_beside(later, id)
+  require live_copy(earlier, id, node) is some(slice) and slice.crownings.value.has(crowning)
+  require crowning.reply is not :draw
+  claim later.ledger.history.has_counted_one(id, crowning)
+
+  table_has_ended(later, id)
+  history.trail_is_sound(later.ledger.history, id)
+  if later.ledger.history.trails[id].latest is some(latest) {
+    history.every_crowning_was_told(later.ledger.history, latest, crowning)
+  }
 }
 
 proof fn table_has_ended(cluster: Cluster, id: SliceId) {

@@ -1,7 +1,7 @@
 // A share of a table that's being solved. It holds all of its own state, so that it can be saved or
 // handed to another computer at any moment.
 import ./board { Position }
-import ./cell { Cell }
+import ./cell { Cell, following_adds_up }
 import ./cells { Cells }
 import ./library { Library, Page }
 import ./outcome { Outcome, Plies }
@@ -50,18 +50,41 @@ pub fn Slice.start(plan: Plan, id: SliceId, library: Library) -> Slice {
   claim result.id == id and result.round == 0 and result.is_free_to_go
   claim result.has_just_announced(plan) and result.has_made_nothing_up(plan)
 
+  // It has a finding for each crowning from its positions, and no other.
+  claim every offset in 0..plan.slice_size(id) {
+    position = plan.position_at(Address { slice: id, offset })
+    every crowning in crowning_findings(plan, library, position, offset) {
+      result.crownings.value.has(crowning)
+    }
+  }
+
+  claim every crowning in result.crownings.value {
+    position = plan.position_at(Address { slice: id, offset: crowning.offset })
+    crowning_findings(plan, library, position, crowning.offset).has(crowning)
+  }
+
   var cells = Cells(), crownings = List<Finding>()
   for offset in 0..plan.slice_size(id) {
     position = plan.position_at(Address { slice: id, offset })
     cells.push(first_cell(plan, library, position))
-    for (crowned, step) in plan.board.crownings(position) {
-      crownings.push(Finding { offset, step, reply: library.outcome(plan, crowned) })
-    }
+    crownings.append(crowning_findings(plan, library, position, offset))
   }
 
   var slice = Slice { id, cells: Frozen.of(cells), crownings: Frozen.of(crownings) }
   slice.announce(plan)
   slice
+}
+
+// What each of a position's crownings leaves the opponent with.
+fn crowning_findings(
+  plan: Plan,
+  library: Library,
+  position: Position,
+  offset: Size,
+) -> List<Finding> {
+  plan.board.crownings(position).map(((crowned, step)) => {
+    Finding { offset, step, reply: library.outcome(plan, crowned) }
+  })
 }
 
 // Capturing is compulsory, so a position's moves are either all steps or all captures.
@@ -75,7 +98,9 @@ pub spec fn Slice.cell_list(self) -> [Cell] { @cells.value.list() }
 
 // It's the same slice, further on: nothing that had been counted can be counted again.
 pub spec fn Slice.follows(self, earlier: Slice) -> Bool {
-  @id == earlier.id and all_follow(@cell_list(), earlier.cell_list())
+  @id == earlier.id
+    and all_follow(@cell_list(), earlier.cell_list())
+    and identical(@crownings, earlier.crownings)
 }
 
 spec fn all_follow(cells: [Cell], earlier: [Cell]) -> Bool {
@@ -135,9 +160,11 @@ fn count_each(edit cells: Cells, findings: [Finding]) {
 
   for at, finding in findings {
     invariant all_follow(cells.list(), earlier) and has_counted(cells.list(), findings[..at])
+    invariant decides_only(cells.list(), earlier, findings)
 
     var cell = cells.cell_at(finding.offset)
     cell.count(finding.step, finding.reply)
+    proof following_adds_up(earlier[finding.offset], cells.list()[finding.offset], cell)
     cells.update(finding.offset, cell)
   }
 }
@@ -155,6 +182,7 @@ pub spec fn Slice.has_only_dropped(self, batch: BatchId, earlier: Slice) -> Bool
     and @is_idle == earlier.is_idle
     and @is_free_to_go == earlier.is_free_to_go
     and identical(@cells, earlier.cells)
+    and identical(@crownings, earlier.crownings)
     and (every queued in @outbox { earlier.outbox.has(queued) and queued.id != batch })
     and every queued in earlier.outbox { queued.id == batch or @outbox.has(queued) }
 }
@@ -183,6 +211,7 @@ pub fn Slice.report(self) -> Report? {
 pub fn Slice.begin_next_round(edit self, plan: Plan) {
   proved require @outbox.is_empty()
   claim @id == old @id and @round == old @round + 1 and identical(@cells, old @cells)
+  claim identical(@crownings, old @crownings)
   claim @has_just_announced(plan) and @has_made_nothing_up(plan) and @is_free_to_go
 
   @round += 1
@@ -205,9 +234,10 @@ pub spec fn Slice.is_written_on(self, page: Page) -> Bool {
     and every at, cell in @cell_list() { page.value[at] == (cell.outcome else :draw) }
 }
 
-// No position is left to announce, in this round or a later one.
+// No position or crowning is left to announce, in this round or a later one.
 pub spec fn Slice.has_nothing_to_tell(self) -> Bool {
-  every cell in @cell_list() { not cell.is_due_from(@round) }
+  (every cell in @cell_list() { not cell.is_due_from(@round) })
+    and every crowning in @crownings.value { not crowning.is_due_from(@round) }
 }
 
 // This is how a slice begins each round.
@@ -216,6 +246,11 @@ pub spec fn Slice.has_just_announced(self, plan: Plan) -> Bool {
     and (every batch in @outbox { plan.table_number(batch.id.to) == plan.table_number(@id) })
     and (every batch in @outbox {
       every finding in batch.findings.value { finding.reply.plies() == @round }
+    })
+    and (every crowning in @crownings.value {
+      if crowning.reply.plies() == @round {
+        any batch in @outbox { batch.id.to == @id and batch.findings.value.has(crowning) }
+      }
     })
     and every offset, cell in @cell_list() {
       if cell.outcome is some(reply) and reply.plies() == @round {
@@ -246,11 +281,23 @@ pub spec fn Slice.has_made_nothing_up(self, plan: Plan) -> Bool {
 fn Slice.announce(edit self, plan: Plan) {
   proved require @outbox.is_empty()
   claim @id == old @id and @round == old @round and identical(@cells, old @cells)
+  claim identical(@crownings, old @crownings)
   claim @has_just_announced(plan) and @has_made_nothing_up(plan)
 
-  var by_slice = Map<SliceId, List<Finding>>(), is_idle = true
+  var by_slice = Map<SliceId, List<Finding>>()
+  due = @crownings_due()
+  spec crownings = due
+  if not due.is_empty() { by_slice[@id] = due }
+  is_done_crowning = not @crownings.any(crowning => crowning.is_due_from(@round))
+  var is_idle = is_done_crowning
   for offset, outcome in @cells.outcomes {
-    invariant is_idle == every at in 0..offset { not @cell_list()[at].is_due_from(@round) }
+    invariant is_idle
+      == (is_done_crowning and every at in 0..offset { not @cell_list()[at].is_due_from(@round) })
+    invariant if is_idle { by_slice.is_empty() }
+    invariant every crowning in crownings {
+      by_slice.get(@id) is some(findings) and findings.has(crowning)
+    }
+
     invariant every at in 0..offset {
       if @cell_list()[at].outcome is some(reply) and reply.plies() == @round {
         if findings_about(plan, Address { slice: @id, offset: at }, reply) returns news {
@@ -272,10 +319,16 @@ fn Slice.announce(edit self, plan: Plan) {
     gather(findings_about(plan, Address { slice: @id, offset }, reply), edit by_slice)
   }
 
-  due = @crownings.filter(crowning => crowning.reply.plies() == @round)
-  gather(due.map(crowning => (@id, crowning)), edit by_slice)
-  @is_idle = is_idle and not @crownings.any(crowning => crowning.is_due_from(@round))
+  @is_idle = is_idle
   @outbox = into_batches(plan, @id, @round, by_slice)
+}
+
+fn Slice.crownings_due(self) -> List<Finding> {
+  claim every crowning: Finding {
+    result.has(crowning) == (@crownings.value.has(crowning) and crowning.reply.plies() == @round)
+  }
+
+  @crownings.filter(crowning => crowning.reply.plies() == @round)
 }
 
 fn into_batches(
@@ -306,6 +359,7 @@ fn into_batches(
 }
 
 spec fn Slice.is_due(self, plan: Plan, to: SliceId, finding: Finding) -> Bool {
+  if to == @id and @crownings.value.has(finding) and finding.reply.plies() == @round { return true }
   any offset, cell in @cell_list() {
     cell.outcome is some(reply)
       and reply.plies() == @round

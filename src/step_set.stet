@@ -23,6 +23,10 @@ pub fn Steps.add(edit self, step: StepId) {
 }
 
 pub fn Steps.remove(edit self, step: StepId) {
+  claim @is_within(old self)
+  claim every other: StepId { @has(other) == (other != step and (old self).has(other)) }
+  claim if (old self).has(step) { @count() == (old self).count() - 1 }
+
   if step < 64 { @low &= ~(u64(1) << step) } else { @high &= ~(u64(1) << (step - 64)) }
 }
 

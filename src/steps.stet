@@ -194,7 +194,8 @@ pub proof fn going_on(history: History, before: Slice, after: Slice) {
   require history.is_sound(), history.has_latest(before)
   require after.id == before.id,
     after.round == before.round + 1,
-    identical(after.cells, before.cells)
+    identical(after.cells, before.cells),
+    identical(after.crownings, before.crownings)
   require after.has_just_announced(history.plan)
   require history.is_over(history.plan.table_number(before.id), before.round)
   require history.was_busy(history.plan.table_number(before.id), before.round)
@@ -246,5 +247,21 @@ pub proof fn every_result_was_told(history: History, decided: Address, reply: Ou
     begun = history.trails[decided.slice].rounds[plies]
     prove begun.cell_list()[decided.offset].outcome == reply
     prove begun.has_queued(history.plan, decided, reply)
+  }
+}
+
+// So was each crowning that leads to a win or a loss.
+pub proof fn every_crowning_was_told(history: History, slice: Slice, crowning: Finding) {
+  require history.is_sound(), history.has_ended(slice.id)
+  require history.trails[slice.id].latest is some(latest) and identical(latest, slice)
+  require slice.crownings.value.has(crowning), crowning.reply is not :draw
+  claim history.has_counted_one(slice.id, crowning)
+
+  trail_is_sound(history, slice.id)
+  if crowning.reply is :win(plies) | :loss(plies) {
+    begun = history.trails[slice.id].rounds[plies]
+    prove any batch in begun.outbox {
+      batch.id.to == slice.id and batch.findings.value.has(crowning)
+    }
   }
 }
