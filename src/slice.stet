@@ -159,6 +159,7 @@ fn count_each(edit cells: Cells, findings: [Finding]) {
   claim if has_counted(earlier, findings) { cells.list() == earlier }
 
   for at, finding in findings {
+    // Cells only go forward, so a finding that has been counted stays counted.
     invariant all_follow(cells.list(), earlier) and has_counted(cells.list(), findings[..at])
     invariant decides_only(cells.list(), earlier, findings)
 

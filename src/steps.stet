@@ -121,8 +121,6 @@ proof fn news_is_timely(history: History, slice: Slice, batch: Batch) {
 
   claim history.was_busy(history.plan.table_number(slice.id), slice.round)
 
-  trail_is_sound(history, slice.id)
-
   // The receiver leaves a round only once it's over.
   prove not history.is_over(history.plan.table_number(slice.id), batch.id.round)
 }
@@ -245,7 +243,6 @@ pub proof fn every_result_was_told(history: History, decided: Address, reply: Ou
   trail_is_sound(history, decided.slice)
   if reply is :win(plies) | :loss(plies) {
     begun = history.trails[decided.slice].rounds[plies]
-    prove begun.cell_list()[decided.offset].outcome == reply
     prove begun.has_queued(history.plan, decided, reply)
   }
 }
@@ -257,7 +254,6 @@ pub proof fn every_crowning_was_told(history: History, slice: Slice, crowning: F
   require slice.crownings.value.has(crowning), crowning.reply is not :draw
   claim history.has_counted_one(slice.id, crowning)
 
-  trail_is_sound(history, slice.id)
   if crowning.reply is :win(plies) | :loss(plies) {
     begun = history.trails[slice.id].rounds[plies]
     prove any batch in begun.outbox {
