@@ -99,10 +99,10 @@ type Occupant = nobody | mover | waiter
 
 test "the moves are the model's, on crowded boards of any size" (
   size: BoardSize,
-  rules: Rules,
   occupants: [Occupant; 50],
   are_men: [Bool; 50],
 ) {
+  rules = each(Rules.all)
   (board, grid) = (Board.new(size, rules), grid_for(size, rules))
   var setup = Setup { mover: [], waiter: [] }
   for square in 0..board.square_count() {
