@@ -4,19 +4,26 @@ Simulated club computers solve small draughts endgames backward from finished po
 exchange findings, hand half-solved slices to each other, and recover from crashes and from lost,
 late and repeated messages. The command prints each position's result and a best move.
 
-Every piece steps one square along any diagonal and captures by jumping. The longest capture is
-compulsory, and a player who can't move has lost. NOTES.md has the finer points.
+It knows two games. In both, the capture that takes most pieces is compulsory, and a player who can't
+move has lost. NOTES.md has the finer points.
+
+- **`--rules simple`,** the default. Every piece steps one square along any diagonal, and captures by
+  jumping.
+- **`--rules international`,** on any size of board. Men step forward, capture both ways and are
+  crowned on the far row, and kings fly. **Tournament drawing rules aren't applied:** there's no limit
+  on a game's length, so a long win here may be a draw in a tournament.
 
 ## Running it
 
     stet build
     tmp/main > tables.tsv                        # a 6 by 6 board, up to 3 pieces, 4 computers
     tmp/main --size 8 --pieces 4 --summary       # a line for each table
+    tmp/main --rules international --size 10     # the clubs' game, with up to 3 pieces
     tmp/main --nodes 3 --crashes 5 --seed 7 -v --summary   # tells of each crash and handover
     tmp/main --help
 
-Faults are on by default. The same options always give the same run, and only `--size` and
-`--pieces` affect the tables. The output is separated by tabs, and these are three of its lines:
+Faults are on by default. The same options always give the same run, and only `--rules`, `--size`
+and `--pieces` affect the tables. The output is separated by tabs, and these are three of its lines:
 
     white  black  result  plies  move  takes          .  1  .  2  .  3
     1      5,6    win     1      1x3   5,6            4  .  5  .  6  .
@@ -25,37 +32,66 @@ Faults are on by default. The same options always give the same run, and only `-
                                                       . 13  . 14  . 15
                                                      16  . 17  . 18  .
 
-White is to move. Both sides move alike, so for Black to move, swap the colors. `plies` counts both
-players' moves to the end of the game: the winner takes the shortest way and the loser the longest.
-A count of the run's messages and faults goes to standard error. The exit code is 2 for a bad
-option or a job that's too large, 1 if the output couldn't be written, and 141 if its reader stopped
-early, as `head` does.
+White is to move. In the simple game both sides move alike, so for Black to move, swap the colors.
+`plies` counts both players' moves to the end of the game, through any crowning: the winner takes the
+shortest way and the loser the longest. A count of the run's messages and faults goes to standard
+error. The exit code is 2 for a bad option or a job that's too large, 1 if the output couldn't be
+written, and 141 if its reader stopped early, as `head` does.
+
+### The international tables
+
+White's men go up the board, toward square 1. Pieces are in order of square, and a king has a K in
+the first two columns. These lines are from 10 by 10:
+
+    white   black  result  plies  move   takes
+    32      1      win     17     32-28  -
+    11      7,8    win     1      11x13  7,8
+    6,K7    K45    win     7      7-1    -
+
+**To look up a position with Black to move,** turn the board round. Swap the colors, and replace each
+square n with 51 − n, or on another board, with the number of dark squares plus one, minus n. The
+result on that line is Black's, and its move and captures convert back in the same way. For example,
+White has K6, and Black, to move, has K44 and 45. That's the last line above, so Black wins by 44-50.
+
+Each mix of kings and men is a table, with either side to move. `--summary` and `-v` name it with a K
+for each king and an M for each man, as in `KKMvK`.
+
+Four pieces on 10 by 10 are 42,786,345 positions in 23 tables. With the default options, that was
+measured at 75 seconds and 0.53 GB for `--summary`, and two minutes and the same memory for the whole
+listing. Five pieces are 1,613,387,095 positions, which is over the default limit.
+
+### Limits
 
 Everything is held in memory, so a job that's over either of two limits is refused at once, with one
 line on standard error. A job exactly at a limit runs, and one that's over both is refused for its
 positions.
 
 - **Positions: `--max-positions`, which is 100,000,000 by default.** A job's positions are the total
-  of the `positions` column of `--summary`, and each takes about 15 bytes. Five pieces take about 10
-  seconds on 8 by 8 (6.6 million positions), and two to four minutes and 1 GB on 10 by 10 (67
-  million). Six on 10 by 10 need `--max-positions 1052130450`, and about 16 GB.
+  of the `positions` column of `--summary`, and each takes about 15 bytes. In the simple game, five
+  pieces take about 10 seconds on 8 by 8 (6.6 million positions), and two to four minutes and 1 GB on
+  10 by 10 (67 million). Six on 10 by 10 need `--max-positions 1052130450`, and about 16 GB.
 - **Slices to keep track of: 1,000,000.** Every computer keeps track of every slice, so this is
   `--nodes` times `--slices` times the number of tables. The default job is at the limit with
-  `--nodes 8 --slices 62500`, and then takes about 45 seconds and 0.5 GB.
+  `--nodes 8 --slices 62500`, and then takes about 45 seconds and 0.5 GB. The international game has
+  more tables, so it gets there with `--nodes 8 --slices 13888`, and takes three minutes and 0.4 GB.
 
 The messages on the network take memory too, which grows with `--max-delay` and has no limit. A run
 gets very slow if nearly everything fails.
 
 ## How the computers work
 
-There's a table for each pair of piece counts, such as 2v1, and each is cut into slices. No computer
-is in charge. Each passes on a bulletin of the latest that it has heard about every slice.
+There's a table for each pair of piece counts, such as 2v1, or for each mix of kings and men, and each
+is cut into slices. No computer is in charge. Each passes on a bulletin of the latest that it has
+heard about every slice.
 
 - **Starting.** Every computer collects a copy of every finished slice. It starts a slice of its own
-  once it has all the tables that the captures reach.
+  once it has all the tables that the crownings or captures can reach.
 - **Findings.** In round n, a slice takes its positions that are decided in n plies, and tells the
   positions one step before them. Each of those keeps a bit for every unresolved move, so a repeated
   finding changes nothing. Findings are sent until they're acknowledged.
+- **Crownings.** A crowning leads to a finished table, so a slice looks its crownings up when it
+  starts. One that leaves the opponent n plies from the end is held until round n, and then counted
+  like any other finding. So it's weighed fairly against the steps that don't crown.
 - **Draws.** A slice reports a round once all its findings are acknowledged, and the next round
   begins when every slice has reported. If all report that they had nothing to tell, then or later,
   what's undecided is drawn.
@@ -66,8 +102,9 @@ is in charge. Each passes on a bulletin of the latest that it has heard about ev
 
 | In src/ | What it has |
 |-|-|
-| board, outcome, plan | The game, what a position is worth, and the numbering of positions |
-| cell, slice, rounds, library, bulletin | The parts of a computer's saved state |
+| board, step_set, outcome | The games, and what a position is worth |
+| material, numbering, plan | The tables, and the numbering of their positions |
+| cell, cells, slice, rounds, library, bulletin | The parts of a computer's saved state |
 | solver, node | The rules that each computer follows, and its messages |
 | network, cluster | The simulation |
 | listing, events, main | The command |
@@ -76,16 +113,21 @@ is in charge. Each passes on a bulletin of the latest that it has heard about ev
 
 ## What's proved, checked and tested
 
+Everything here goes for both games, unless it names one.
+
 **Proved, of all the computers together.** These hold after every tick, for any number of computers,
 slices and rounds, and whichever losses, repeats, delays, crashes and handovers strike:
 - **No move is counted twice.** A count that has been saved never goes back, whoever has the slice
   later, and a result never changes.
 - **No draw is declared early.** Once a table has draws, all its slices have started, and none has a
-  finding queued or a result left to announce. Any finding for it that's still on the network is a
-  repeat of one that was counted. Each win and loss has reached every position that was found to be
-  one step before it, unless that was decided already.
+  finding queued, or a result or crowning left to announce. Any finding for it that's still on the
+  network is a repeat of one that was counted. Each win and loss has reached every position that was
+  found to be one step before it, unless that was decided already. So has each crowning that was
+  found to lead to a win or a loss.
 - **No table is started early.** While a slice is worked on, and afterward, every slice of each
-  smaller table that it can reach is finished and on some disk.
+  table that it can reach is finished and on some disk. That's every table whose pieces can result
+  from crownings and captures, and no tables wait for each other in a circle. That a move changes the
+  pieces only in those ways is only tested.
 - **No slice is lost, or worked on by two computers.** Some disk always has it: unstarted, in work,
   finished, or packed for a computer that won't refuse it.
 - **No slice changes hands twice in one round.** Any two handovers of a slice in the same round,
@@ -101,14 +143,16 @@ slices and rounds, and whichever losses, repeats, delays, crashes and handovers 
 - Of the outcomes that are compared, the quickest win or the slowest loss is chosen.
 - A new finding lowers an undecided position's unresolved count by exactly one, and a repeat changes
   nothing. A batch counts no move that it doesn't name.
-- A slice begins a round idle just if it has no result to announce, then or later. It queues every
-  finding that's due in that round, and no other.
+- A slice starts with just the findings that were looked up for its positions' crownings, and they
+  stay the same wherever it goes. Looking them up is only tested.
+- A slice begins a round idle just if it has no result or crowning to announce, then or later. It
+  queues every finding that's due in that round, and no other.
 - A batch is acknowledged just if its slice is worked on where it arrives, and only once it's counted.
 - A slice is packed and adopted with its counts unchanged, and a repeated parcel is refused. A
   computer lets a slice go only when it has the finished page, or has heard that the slice arrived.
 - A slice is free to go when it starts and when it begins a round, and stays so until it's packed.
   Just those that are free to go are offered for a handover. Picking one of them is only tested.
-- A slice starts only when its own computer has all the smaller tables that it can reach.
+- A slice starts only when its own computer has all the tables that it can reach.
 
 **Proved, of the command:**
 - **A job that's over a limit does no work.** Its computers are never made. The check of the limits
@@ -116,27 +160,33 @@ slices and rounds, and whichever losses, repeats, delays, crashes and handovers 
 
 **Where the proofs stop.** They're about this simulation, in which a save is whole or doesn't happen,
 a disk survives a crash, and a message isn't forged or damaged. They say that nothing bad happens, so
-they'd also hold of a run that stalled or panicked. They take a position's moves, its predecessors
-and its number from code that's only tested.
+they'd also hold of a run that stalled or panicked. They take a position's moves, its crownings, its
+predecessors and its number from code that's only tested.
 
 **Checked on every run:**
-- That the results are right. Each position's result is compared with the results of its moves, and
-  a mismatch would stop the program. It's proved that the check leaves out no entry of the plan's
-  tables, and that the listing and the summary are written only after it has passed.
+- That the results and their plies are right. Each position's are compared with those of all its
+  moves, crowning or not, and a mismatch would stop the program. It's proved that the check leaves out
+  no entry of the plan's tables, and that the listing and the summary are written only after it has
+  passed.
 - That a finding goes to a slice of its own table, and a parcel to the computer that it names.
 
 **Only tested:**
 - The legal moves, the numbering of positions, each position's first count, and the printed results
   and moves. They're compared with a plain model that shares no code with the program and solves the
-  game forward. The predecessors are compared with the legal moves.
+  game forward. The predecessors and crownings are compared with the legal moves. The owner's
+  summaries of the international game, and four lines of its listing, are tests too.
 - That a run finishes, and with the model's tables. Simulations have up to 40 computers, up to 60
   slices a table, and spells in which each fault strikes up to 99 percent of the time. After each
   tick, a referee that doesn't use the ledger checks the disks and messages against the rules.
+- That those simulations include positions whose crownings win sooner or later, or lose sooner or
+  later, than their other steps.
 - That slices do leave in the middle of a round, with half-completed counts and queued findings.
 - The count of a job's positions, and a refusal's line and exit code.
-- That larger jobs pass the check. The scripts in test/ solve four pieces on 8 by 8 and on 10 by 10,
-  where games last up to 61 plies.
-- That each option and each kind of fault takes effect, and that a tiny job stays quick with 65,535
-  slices, with 10,000 computers, or with the longest delay.
+- That larger jobs pass the check. The scripts in test/ solve four pieces of the simple game on 8 by
+  8 and on 10 by 10, where games last up to 61 plies. slow/four_pieces.sh solves four of the
+  international game on 10 by 10, and is run by hand.
+- That each option and each kind of fault takes effect, and that a tiny job of the simple game stays
+  quick with 65,535 slices, with 10,000 computers, or with the longest delay.
 - That handovers don't hold a job up. With no losses or crashes, a small job's ticks stay within a
-  fixed multiple of the delay, however often computers are asked to hand slices over.
+  fixed multiple of the delay, however often computers are asked to hand slices over. This is tested
+  with the simple game.
