@@ -1,7 +1,10 @@
 # Notes
 
 ## Open questions about the spec
-There are none.
+- **Should `--tables` solve a table that isn't named, if a named one leads to it?** The ticket says
+  that the computers skip the other tables, but KKvK can't be solved without KvK (rules 1 and 5). So a
+  job works on the named tables and all that their crownings or captures can reach, and skips the
+  rest. Those extra tables count toward both limits and show in `-v`, but aren't printed.
 
 ## Rules that must always hold
 Each holds in both games, `--rules simple` and `--rules international`.
@@ -20,7 +23,9 @@ Each holds in both games, `--rules simple` and `--rules international`.
    counts.
 7. **No slice changes hands twice in one round,** whatever crashes and repeated messages there are.
 8. **A job that's over a limit does no work.** Every other job is run, and the limits make no
-   difference to its tables. README.md gives both limits.
+   difference to its tables. README.md gives both limits, which count just the tables that the job
+   works on.
+9. **A named table's lines are the same, to the byte, as without `--tables`,** whatever the faults.
 
 ## Other rules
 - The simple game has one kind of piece, which steps one square along any diagonal and jumps an
@@ -39,7 +44,11 @@ Each holds in both games, `--rules simple` and `--rules international`.
   pieces comes first, or else the one with more kings.
 - Tables come in order of their total of pieces, then of the weaker side's, and then alphabetically.
   One with no positions has zeros in `--summary`, and counts toward the limit on slices.
-- Only `--rules`, `--size` and `--pieces` affect the tables, including the choice among equal moves.
+- Only `--rules`, `--size` and `--pieces` affect what's in the tables, including the choice among equal
+  moves. `--tables` chooses which are printed.
+- What a table can reach goes by its pieces alone, even if no position on this board gets there.
+- A name in `--tables` is spelled just as `--summary` prints it, with no spaces. The first that's empty
+  or unknown is reported, ahead of either limit.
 - `--max-delay` counts toward no limit.
 - A crash destroys a computer's memory, and spares its disk.
 - A late copy of a finding that has been counted and saved isn't in flight. It changes nothing.
