@@ -66,6 +66,30 @@ test "the same goes for the international game" (
   _ = run_refereed(Plan(4, 3, slices, :international), international_game, conditions)
 }
 
+test "the same goes for a job that's narrowed to any one table" (
+  seed: Int,
+  nodes: Few,
+  slices: Few,
+  max_delay: Few,
+  loss: Chance,
+  repeats: Chance,
+  crashes: Rare,
+  handovers: Chance,
+  choice: Size,
+) {
+  set_time_limit(120s)
+  (whole, truth) =
+    each((Plan(4, 4, slices), tiny_game), (Plan(4, 3, slices, :international), international_game))
+  plan = whole.narrowed_to([whole.tables[choice % whole.tables.size]])
+  var needed = truth
+  needed.outcomes.retain((position, _) => {
+    plan.tables.has(whole.table_of(whole.address_of(position).slice))
+  })
+
+  links = Links { loss, repeats, max_delay }
+  _ = run_refereed(plan, needed, Conditions { nodes, seed, links, crashes, handovers })
+}
+
 test "the rules hold through longer games, with many faults of every kind" {
   set_time_limit(120s)
   links = Links { loss: 20, repeats: 50, max_delay: 4 }

@@ -50,6 +50,12 @@ fn sides_with(pieces: Int, rules: Rules) -> List<Side> {
   }
 }
 
+// Keeps the wanted tables, and those that they can't be solved without.
+pub fn Plan.narrowed_to(self, wanted: [Table]) -> Plan {
+  tables = @tables.filter(table => wanted.any(goal => goal == table or goal.reaches(table)))
+  Plan { ..self, tables }
+}
+
 pub fn Plan.slice_count(self) -> Size { @tables.size * @slices_per_table }
 
 pub fn Plan.table_of(self, slice: SliceId) -> Table { @tables[slice / @slices_per_table] }

@@ -77,3 +77,34 @@ test "a step stays in its table, and a crowning or a capture leads to one that i
     }
   }
 }
+
+fn names_needed_by(name: Str, plan: Plan) -> Text {
+  rules = plan.board.rules
+  narrowed = plan.narrowed_to(plan.tables.filter(table => table.name(rules) == name))
+  narrowed.tables.map(table => table.name(rules)).join(" ")
+}
+
+test "a narrowed plan has the wanted table and what that reaches, in the usual order" {
+  (simple, international) = (Plan(6, 8, 1), Plan(6, 8, 1, :international))
+  expect names_needed_by("1v1", simple) == "1v1"
+  expect names_needed_by("2v2", simple) == "1v1 2v1 2v2"
+  expect names_needed_by("3v2", simple) == "1v1 2v1 3v1 2v2 3v2"
+  expect names_needed_by("KKKKvK", international) == "KvK KKvK KKKvK KKKKvK"
+  expect names_needed_by("MvM", international) == "KvK KvM MvM"
+
+  // Taking the king leaves the other side the stronger.
+  expect names_needed_by("KMvK", international) == "KvK KvM KKvK KMvK"
+}
+
+test "no move leads out of a narrowed plan" {
+  whole = each(Plan(4, 6, 1), Plan(4, 4, 1, :international))
+  plan = whole.narrowed_to([whole.tables[each(0..whole.tables.size)]])
+  for slice in 0..plan.slice_count() {
+    for position in positions_in(plan, slice) {
+      for move in plan.board.moves(position) {
+        next = plan.board.after(position, move)
+        expect next.mover == 0 or plan.tables.has(whole.table_of(whole.address_of(next).slice))
+      }
+    }
+  }
+}
