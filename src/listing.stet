@@ -32,11 +32,11 @@ pub fn find_mistake(plan: Plan, library: Library) -> Position? {
   none
 }
 
-pub fn write_positions<E>(plan: Plan, library: Library, write: fn([u8]) fails E) {
-  proved require is_consistent(plan, library)
+pub fn write_positions<E>(plan: Plan, library: Library, tables: [Table], write: fn([u8]) fails E) {
+  proved require is_consistent(plan, library) and every table in tables { plan.tables.has(table) }
 
   write("white\tblack\tresult\tplies\tmove\ttakes\n")
-  for table in plan.tables {
+  for table in tables {
     for index in 0..plan.table_size(table) {
       position = plan.nth_position(table, index)
       answer = library.look_ahead(plan, position)
@@ -46,11 +46,11 @@ pub fn write_positions<E>(plan: Plan, library: Library, write: fn([u8]) fails E)
   }
 }
 
-pub fn write_summary<E>(plan: Plan, library: Library, write: fn([u8]) fails E) {
-  proved require is_consistent(plan, library)
+pub fn write_summary<E>(plan: Plan, library: Library, tables: [Table], write: fn([u8]) fails E) {
+  proved require is_consistent(plan, library) and every table in tables { plan.tables.has(table) }
 
   write("table\tpositions\twins\tlosses\tdraws\tlongest\n")
-  for table in plan.tables { write(summary_line(plan, library, table)) }
+  for table in tables { write(summary_line(plan, library, table)) }
 }
 
 fn summary_line(plan: Plan, library: Library, table: Table) -> Text {

@@ -7,6 +7,7 @@ import ./bulletin { NodeCount }
 import ./cluster { Cluster, Conditions }
 import ./events
 import ./listing
+import ./material { Table }
 import ./network { Delay, Links, Percent }
 import ./plan { PieceCount, Plan, SliceCount }
 
@@ -39,15 +40,25 @@ data Options {
   summary: Bool,           // print a line for each table, and not for each position
   verbose: Bool,           // tell of each start, crash and handover on standard error
 
+  // print only these tables, as in 1v1,2v2 or KvK,KKvK, and solve only what they need
+  tables: cli.AnyText?,
+
   // refuse a job that has more positions than this
   max_positions: PositionLimit = 100_000_000,
 }
 
-Options is cli.Cli { rules as "--rules", verbose as "-v --verbose" }
+Options is cli.Cli {
+  rules as "--rules", tables as "--tables NAMES", verbose as "-v --verbose"
+}
 
 fn Options.conditions(self) -> Conditions {
   links = Links { loss: @loss, repeats: @repeats, max_delay: @max_delay }
   Conditions { nodes: @nodes, seed: @seed, links, crashes: @crashes, handovers: @handovers }
+}
+
+fn Options.tables_to_print(self, whole: Plan) -> List<Table> {
+  names = @tables else return whole.tables
+  whole.tables_named(names.text().split(',').list())
 }
 
 // Says why the job is too large to run, if it is.
@@ -92,7 +103,14 @@ fn describe_run(cluster: Cluster) -> Text {
 
 fn main() -> u8 {
   options = cli.read<Options>("draughts") catch e { return cli.report(e) }
-  plan = Plan(options.size, options.pieces, options.slices, options.rules)
+  whole = Plan(options.size, options.pieces, options.slices, options.rules)
+  wanted = options.tables_to_print(whole) catch unknown {
+    game = "--rules {options.rules.name} --pieces {options.pieces}"
+    reason = "--tables names \"{unknown.name}\", but {game} has no such table"
+    return io.report(2, "draughts: {system.unquoted_line(reason)}")
+  }
+
+  plan = whole.narrowed_to(wanted)
   if options.refusal(plan) is some(reason) {
     return io.report(2, "draughts: {system.unquoted_line(reason)}")
   }
@@ -109,9 +127,9 @@ fn main() -> u8 {
 
   io.with_stdout(write => {
     if options.summary {
-      listing.write_summary(plan, library, write)
+      listing.write_summary(plan, library, wanted, write)
     } else {
-      listing.write_positions(plan, library, write)
+      listing.write_positions(plan, library, wanted, write)
     }
   }) catch e {
     return io.report(1, "draughts: the output is incomplete: {e}")

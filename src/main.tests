@@ -1,5 +1,5 @@
 // These tests run the real main on a simulated machine.
-import server/scenarios { run_command }
+import server/scenarios { CommandResult, run_command }
 import ./expected { grid_for }
 import ./model { Grid, Setup }
 
@@ -255,5 +255,118 @@ test "a job of any size is refused, with its numbers, if it's over a limit by an
       product = tracked.with_commas()
       expect_refused("{job} --max-positions {positions}", [product, "1,000,000", "--nodes"])
     }
+  })
+}
+
+// The listing has a run of lines for each line of the summary, and both begin with a heading.
+fn only_tables(names: [Text], whole_summary: Str, whole_listing: Str) -> (Text, Text) {
+  (rows, lines) = (whole_summary.lines(), whole_listing.lines())
+  var summary = "{rows[0]}\n", listed = "{lines[0]}\n", first = 1
+  for row in rows[1..] {
+    [name, count, ..] = row.split('\t').list() else panic("{row}")
+    if names.any(wanted => wanted == name) {
+      summary.add("{row}\n")
+      for line in lines[first..first + number(count)] { listed.add("{line}\n") }
+    }
+
+    first += number(count)
+  }
+
+  (summary, listed)
+}
+
+type Choices = List<Size> where 1 <= it.size <= 4
+type Chance = Int where 0 <= it <= 40
+
+test "--tables prints just the named tables' lines, in the usual order, whatever goes wrong" (
+  choices: Choices,
+  seed: Size,
+  chance: Chance,
+) with scenarios {
+  set_time_limit(120s)
+  game = each("--size 4 --pieces 4", "--rules international --size 4 --pieces 3")
+  with_tool(() => {
+    calm = "{game} --nodes 1 --slices 1 --crashes 0"
+    whole_summary = run_command("{calm} --summary").stdout
+    rows = whole_summary.lines()
+    names = choices.map(choice => "{rows[1 + choice % (rows.size - 1)].cut('\t').0}")
+    (summary, listed) = only_tables(names, whole_summary, run_command(calm).stdout)
+
+    faults = "--seed {seed} --loss {chance} --repeats {chance} --crashes 5 --handovers {chance}"
+    job = "{game} --nodes 3 --slices 2 {faults} --tables {names.join(",")}"
+    expect run_command(job) is CommandResult { exit_code: 0, stdout, .. } and stdout == listed
+    expect run_command("{job} --summary").stdout == summary
+  })
+}
+
+test "a named table with no positions has zeros in the summary, and no lines" with scenarios {
+  with_tool(() => {
+    job = "--rules international --size 4 --pieces 8 --tables MMMMMMMvK --nodes 1 --slices 1"
+    heading = "table\tpositions\twins\tlosses\tdraws\tlongest\n"
+    expect run_command("{job} --summary").stdout == "{heading}MMMMMMMvK\t0\t0\t0\t0\t0\n"
+    expect run_command(job).stdout == "white\tblack\tresult\tplies\tmove\ttakes\n"
+  })
+}
+
+test "the computers start just the named tables and those that they need" with scenarios {
+  with_tool(() => {
+    run = run_command("--rules international --size 4 --pieces 8 --slices 1 --tables KMvK -v")
+    started = run.stderr.lines().filter_map(line => line.cut_text(" starts ").1)
+    expect started.sorted().join(" ") == "KKvK/0 KMvK/0 KvK/0 KvM/0"
+  })
+}
+
+test "naming every table gives the same run as naming none" with scenarios {
+  with_tool(() => {
+    expect run_command("--size 4 -v --tables 2v1,1v1") == run_command("--size 4 -v")
+  })
+}
+
+test "the limits count the named tables and those that they need, and no others" with scenarios {
+  kings = each("KvK,KKvK,KKKvK,KKKKvK", "KKKKvK")
+  with_tool(() => {
+    job = "--rules international --size 10 --pieces 5 --tables {kings}"
+    expect_refused("{job} --max-positions 23150049", ["23,150,050", "23,150,049"])
+    for names in ["KvK,KKvK", "KKvK"] {
+      expect_refused("--rules international --tables {names} --nodes 8 --slices 62501", [
+        "1,000,016",
+      ])
+    }
+
+    small = "--size 4 --pieces 8 --tables 2v1"
+    expect run_command("{small} --max-positions 392").exit_code == 0
+    expect_refused("{small} --max-positions 391", ["392", "391"])
+  })
+}
+
+test "the first bad name is reported, ahead of either limit" with scenarios {
+  (options, name) = each(
+    ("--rules international --size 10 --pieces 8 --tables KvK,KvKK --max-positions 1", "KvKK"),
+    ("--rules international --pieces 3 --tables KvK,KKvK,KKKvK", "KKKvK"),
+    ("--rules international --tables kvk,KvKK --nodes 65535 --slices 65535", "kvk"),
+    ("--rules international --tables MKvK", "MKvK"),
+    ("--rules international --tables MvK", "MvK"),
+    ("--rules international --tables 1v1", "1v1"),
+    ("--tables KvK", "KvK"),
+    ("--tables 1v2", "1v2"),
+    ("--tables 01v1", "01v1"),
+    ("--tables -1v1", "-1v1"),
+    ("--tables '1v1, 2v1'", " 2v1"),
+    ("--tables '1v1\n2v1'", `1v1\x0a2v1`),
+    ("--tables ''", ""),
+    ("--tables=", ""),
+    ("--tables 1v1,", ""),
+    ("--tables ,1v1", ""),
+    ("--tables 1v1,,2v1", ""),
+  )
+  with_tool(() => {
+    expect_refused(options, ["--tables"])
+    expect run_command(options).stderr.contains("\"{name}\"")
+  })
+}
+
+test "--help lists --tables" with scenarios {
+  with_tool(() => {
+    expect run_command("--help").stdout.contains("--tables NAMES")
   })
 }

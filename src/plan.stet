@@ -50,6 +50,17 @@ fn sides_with(pieces: Int, rules: Rules) -> List<Side> {
   }
 }
 
+pub data UnknownTable { name: Text }
+
+// Returns each of the named tables once, in the plan's order.
+pub fn Plan.tables_named(self, names: [Str]) -> List<Table> {
+  for name in names {
+    if not @tables.any(table => table.name(@board.rules) == name) { fail UnknownTable { name } }
+  }
+
+  @tables.filter(table => names.any(name => table.name(@board.rules) == name))
+}
+
 // Keeps the wanted tables, and those that they can't be solved without.
 pub fn Plan.narrowed_to(self, wanted: [Table]) -> Plan {
   tables = @tables.filter(table => wanted.any(goal => goal == table or goal.reaches(table)))
