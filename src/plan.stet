@@ -54,6 +54,17 @@ pub data UnknownTable { name: Text }
 
 // Returns each of the named tables once, in the plan's order.
 pub fn Plan.tables_named(self, names: [Str]) -> List<Table> {
+  claim succeeds == every name in names {
+    any table in @tables { table.name(@board.rules) == name }
+  }
+
+  claim if succeeds {
+    every table: Table {
+      result.has(table)
+        == (@tables.has(table) and any name in names { table.name(@board.rules) == name })
+    }
+  }
+
   for name in names {
     if not @tables.any(table => table.name(@board.rules) == name) { fail UnknownTable { name } }
   }
@@ -63,6 +74,19 @@ pub fn Plan.tables_named(self, names: [Str]) -> List<Table> {
 
 // Keeps the wanted tables, and those that they can't be solved without.
 pub fn Plan.narrowed_to(self, wanted: [Table]) -> Plan {
+  claim identical(result.board, @board) and result.slices_per_table == @slices_per_table
+  claim every table: Table {
+    result.tables.has(table)
+      == (@tables.has(table) and (wanted.has(table) or any goal in wanted { goal.reaches(table) }))
+  }
+
+  // No table that's kept is left without one that it has to wait for.
+  claim every kept in result.tables {
+    every other in @tables {
+      if kept.reaches(other) { result.tables.has(other) }
+    }
+  }
+
   tables = @tables.filter(table => wanted.any(goal => goal == table or goal.reaches(table)))
   Plan { ..self, tables }
 }
