@@ -19,11 +19,13 @@ move has lost. NOTES.md has the finer points.
     tmp/main > tables.tsv                        # a 6 by 6 board, up to 3 pieces, 4 computers
     tmp/main --size 8 --pieces 4 --summary       # a line for each table
     tmp/main --rules international --size 10     # the clubs' game, with up to 3 pieces
+    tmp/main --size 8 --pieces 4 --tables 2v2    # just one table's lines
     tmp/main --nodes 3 --crashes 5 --seed 7 -v --summary   # tells of each crash and handover
     tmp/main --help
 
 Faults are on by default. The same options always give the same run, and only `--rules`, `--size`
-and `--pieces` affect the tables. The output is separated by tabs, and these are three of its lines:
+and `--pieces` affect what's in the tables. The output is separated by tabs, and these are three of
+its lines:
 
     white  black  result  plies  move  takes          .  1  .  2  .  3
     1      5,6    win     1      1x3   5,6            4  .  5  .  6  .
@@ -60,6 +62,24 @@ Four pieces on 10 by 10 are 42,786,345 positions in 23 tables. With the default 
 measured at 75 seconds and 0.53 GB for `--summary`, and two minutes and the same memory for the whole
 listing. Five pieces are 1,613,387,095 positions, which is over the default limit.
 
+### Choosing tables
+
+`--tables NAMES` prints the heading, and then just the named tables' lines, in the listing or the
+summary. They're the same lines as without it, in the same order, and a name that's given twice counts
+once. The names have commas between them, and each is spelled as `--summary` prints it for the same
+`--rules` and `--pieces`. Any other name is a bad option, and so is an empty one. The first is
+reported, ahead of either limit.
+
+**The job is the named tables and all that their crownings or captures can reach,** since they can't
+be solved without those. So `--tables KMvK` also solves KvK, KvM and KKvK, but doesn't print them. The
+computers skip the rest, however large `--pieces` is, and both limits count just the job's tables.
+
+    tmp/main --rules international --size 10 --pieces 5 --tables KvK,KKvK,KKKvK,KKKKvK
+
+That job has 23,150,050 positions. It was measured at 80 to 100 seconds and 1.3 GB for `--summary`,
+and 140 seconds and the same memory for the listing, which is 0.8 GB long. Three kings against one,
+`--tables KKKvK`, take 4 seconds and 0.08 GB.
+
 ### Limits
 
 Everything is held in memory, so a job that's over either of two limits is refused at once, with one
@@ -67,13 +87,15 @@ line on standard error. A job exactly at a limit runs, and one that's over both 
 positions.
 
 - **Positions: `--max-positions`, which is 100,000,000 by default.** A job's positions are the total
-  of the `positions` column of `--summary`, and each takes about 15 bytes. In the simple game, five
-  pieces take about 10 seconds on 8 by 8 (6.6 million positions), and two to four minutes and 1 GB on
-  10 by 10 (67 million). Six on 10 by 10 need `--max-positions 1052130450`, and about 16 GB.
+  of the `positions` column of `--summary`, with those of any tables that are solved but not printed.
+  Each takes about 15 bytes, or about 55 in a job that's mostly one table of flying kings. In the
+  simple game, five pieces take about 10 seconds on 8 by 8 (6.6 million positions), and two to four
+  minutes and 1 GB on 10 by 10 (67 million). Six on 10 by 10 need `--max-positions 1052130450`, and
+  about 16 GB.
 - **Slices to keep track of: 1,000,000.** Every computer keeps track of every slice, so this is
-  `--nodes` times `--slices` times the number of tables. The default job is at the limit with
-  `--nodes 8 --slices 62500`, and then takes about 45 seconds and 0.5 GB. The international game has
-  more tables, so it gets there with `--nodes 8 --slices 13888`, and takes three minutes and 0.4 GB.
+  `--nodes` times `--slices` times the number of the job's tables. The default job is at the limit
+  with `--nodes 8 --slices 62500`, and then takes about 45 seconds and 0.5 GB. The international game
+  has more tables, so it gets there with `--nodes 8 --slices 13888`, and takes three minutes and 0.4 GB.
 
 The messages on the network take memory too, which grows with `--max-delay` and has no limit. A run
 gets very slow if nearly everything fails.
@@ -127,7 +149,7 @@ slices and rounds, and whichever losses, repeats, delays, crashes and handovers 
 - **No table is started early.** While a slice is worked on, and afterward, every slice of each
   table that it can reach is finished and on some disk. That's every table whose pieces can result
   from crownings and captures, and no tables wait for each other in a circle. That a move changes the
-  pieces only in those ways is only tested.
+  pieces only in those ways is only tested, and so is that a job without `--tables` has every table.
 - **No slice is lost, or worked on by two computers.** Some disk always has it: unstarted, in work,
   finished, or packed for a computer that won't refuse it.
 - **No slice changes hands twice in one round.** Any two handovers of a slice in the same round,
@@ -157,6 +179,11 @@ slices and rounds, and whichever losses, repeats, delays, crashes and handovers 
 **Proved, of the command:**
 - **A job that's over a limit does no work.** Its computers are never made. The check of the limits
   refuses no other job.
+- A list of table names is refused just if one of them is no table's name, and otherwise selects just
+  the tables that it names. Splitting the list, spelling a table's name and printing the selection
+  are only tested.
+- Narrowing a job to some tables keeps those and all that they can reach, and no other. So no table
+  that's kept loses one that it has to wait for.
 
 **Where the proofs stop.** They're about this simulation, in which a save is whole or doesn't happen,
 a disk survives a crash, and a message isn't forged or damaged. They say that nothing bad happens, so
@@ -181,10 +208,13 @@ predecessors and its number from code that's only tested.
 - That those simulations include positions whose crownings win sooner or later, or lose sooner or
   later, than their other steps.
 - That slices do leave in the middle of a round, with half-completed counts and queued findings.
+- That `--tables` gives the same lines as the whole job, in the same order, under faults, and that the
+  computers start and the limits count only the tables that are needed.
 - The count of a job's positions, and a refusal's line and exit code.
 - That larger jobs pass the check. The scripts in test/ solve four pieces of the simple game on 8 by
   8 and on 10 by 10, where games last up to 61 plies. slow/four_pieces.sh solves four of the
-  international game on 10 by 10, and is run by hand.
+  international game on 10 by 10, and slow/four_kings.sh four kings against one. Those two are run by
+  hand.
 - That each option and each kind of fault takes effect, and that a tiny job of the simple game stays
   quick with 65,535 slices, with 10,000 computers, or with the longest delay.
 - That handovers don't hold a job up. With no losses or crashes, a small job's ticks stay within a
