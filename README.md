@@ -135,88 +135,91 @@ heard about every slice.
 
 ## What's proved, checked and tested
 
-Everything here goes for both games, unless it names one.
+Everything here goes for both games, unless it names one. In short, the rules for sharing the work are
+proved, the results are checked on every run, and the rules of draughts are only tested.
 
 **Proved, of all the computers together.** These hold after every tick, for any number of computers,
 slices and rounds, and whichever losses, repeats, delays, crashes and handovers strike:
 - **No move is counted twice.** A count that has been saved never goes back, whoever has the slice
-  later, and a result never changes.
-- **No draw is declared early.** Once a table has draws, all its slices have started, and none has a
-  finding queued, or a result or crowning left to announce. Any finding for it that's still on the
-  network is a repeat of one that was counted. Each win and loss has reached every position that was
-  found to be one step before it, unless that was decided already. So has each crowning that was
-  found to lead to a win or a loss.
-- **No table is started early.** While a slice is worked on, and afterward, every slice of each
-  table that it can reach is finished and on some disk. That's every table whose pieces can result
-  from crownings and captures, and no tables wait for each other in a circle. That a move changes the
-  pieces only in those ways is only tested, and so is that a job without `--tables` has every table.
+  later, and a saved result never changes.
+- **No draw is declared early.** Once a table has draws, all its slices have started, and none has
+  anything queued or left to announce. Any finding for it that's still on the network is a repeat of
+  one that was counted. Every undecided position has heard of each win or loss that it can step or
+  crown into.
+- **No table is started early.** A slice starts only when each of the job's tables that it can reach
+  is finished, and its own computer has a copy. No tables wait for each other in a circle.
 - **No slice is lost, or worked on by two computers.** Some disk always has it: unstarted, in work,
   finished, or packed for a computer that won't refuse it.
-- **No slice changes hands twice in one round.** Any two handovers of a slice in the same round,
-  whenever and on whichever disks they're seen, are one and the same.
-- Every acknowledgment and report is true, and all copies of a finished slice are the same.
-- A bulletin names as a slice's owner only a computer that has had it, and calls a slice finished
-  only if that computer has finished it.
+- **No slice changes hands twice in one round.**
+- A finding is acknowledged only once it's counted, and a slice reports a round only once all that it
+  announced is counted.
+- A bulletin names as a slice's owner only a computer that has had it, and calls the slice finished
+  only if that computer has finished it. All copies of a finished slice are the same.
 
 **Proved, of one computer:**
 - Given what each move leaves the opponent, a position is judged a win just if some move leaves the
   opponent lost, and a loss just if all leave the opponent winning. The chosen move is one of those
-  that were found. It keeps the result, and brings a decided game one ply nearer its end.
-- Of the outcomes that are compared, the quickest win or the slowest loss is chosen.
-- A new finding lowers an undecided position's unresolved count by exactly one, and a repeat changes
-  nothing. A batch counts no move that it doesn't name.
-- A slice starts with just the findings that were looked up for its positions' crownings, and they
-  stay the same wherever it goes. Looking them up is only tested.
-- A slice begins a round idle just if it has no result or crowning to announce, then or later. It
-  queues every finding that's due in that round, and no other.
-- A batch is acknowledged just if its slice is worked on where it arrives, and only once it's counted.
-- A slice is packed and adopted with its counts unchanged, and a repeated parcel is refused. A
-  computer lets a slice go only when it has the finished page, or has heard that the slice arrived.
-- A slice is free to go when it starts and when it begins a round, and stays so until it's packed.
-  Just those that are free to go are offered for a handover. Picking one of them is only tested.
-- A slice starts only when its own computer has all the tables that it can reach.
+  moves. It keeps the result, and brings a decided game one ply nearer its end.
+- Of the moves that are compared, the quickest win or the slowest loss is chosen. That every move is
+  in that comparison is only tested.
+- A new finding lowers an undecided position's count of unresolved moves by exactly one, and a repeat
+  changes nothing. No move is counted without a finding about it.
+- A slice starts with a finding for each of its positions' crownings, and keeps them wherever it goes.
+  Looking up what each crowning leads to is only tested.
+- In each round, a slice queues every finding that's due, and no other. It says that it has nothing to
+  tell just if it has no result or crowning to announce, then or later.
+- A computer acknowledges findings just if it's working on the slice that they're for.
+- A slice is handed over with its counts unchanged, and a repeat of the handover is refused. A
+  computer lets a slice go only when it has a finished copy, or has heard that the slice arrived.
+- The slices that a computer may hand over are just those in work that haven't changed hands in their
+  present round. Picking one of them is only tested.
 
 **Proved, of the command:**
 - **A job that's over a limit does no work.** Its computers are never made. The check of the limits
-  refuses no other job.
-- A list of table names is refused just if one of them is no table's name, and otherwise selects just
-  the tables that it names. Splitting the list, spelling a table's name and printing the selection
-  are only tested.
-- Narrowing a job to some tables keeps those and all that they can reach, and no other. So no table
-  that's kept loses one that it has to wait for.
+  refuses no other job. Counting the job's positions is only tested.
+- A `--tables` list is refused just if it has a name that's no table's, and otherwise selects just the
+  tables that it names. Splitting the list, spelling a table's name and printing the selection are
+  only tested.
+- With `--tables`, the job keeps the named tables and all that they can reach, and no other.
 
-**Where the proofs stop.** They're about this simulation, in which a save is whole or doesn't happen,
-a disk survives a crash, and a message isn't forged or damaged. They say that nothing bad happens, so
-they'd also hold of a run that stalled or panicked. They take a position's moves, its crownings, its
-predecessors and its number from code that's only tested.
+**Where the proofs stop.**
+- They're about this simulation, in which a save is whole or doesn't happen, a disk survives a crash,
+  and a message isn't forged or damaged.
+- They say that nothing bad happens, so they'd also hold of a run that stalled or panicked.
+- They take a position's moves, its crownings, the positions one step before it, and its number from
+  code that's only tested. The same goes for the list of tables that `--rules` and `--pieces` give.
+- What a table "can reach" is proved to include every table whose pieces can result from crownings
+  and captures. It's only tested that a move changes the pieces in no other way, and that no needless
+  table is included. So it isn't proved that `--tables` skips all that it could.
 
-**Checked on every run:**
-- That the results and their plies are right. Each position's are compared with those of all its
-  moves, crowning or not, and a mismatch would stop the program. It's proved that the check leaves out
-  no entry of the plan's tables, and that the listing and the summary are written only after it has
-  passed.
-- That a finding goes to a slice of its own table, and a parcel to the computer that it names.
+**Checked on every run,** where a mismatch would stop the program:
+- That each position's result and plies follow from those of its moves, crowning or not. It's proved
+  that the check leaves out no entry of the job's tables, and that the listing and the summary are
+  written only after it has passed. The check finds the moves with the same code as the computers, so
+  it wouldn't notice a wrong rule of draughts.
+- That a finding goes to a slice of its own table, and a handover to the computer that it names.
 
 **Only tested:**
 - The legal moves, the numbering of positions, each position's first count, and the printed results
   and moves. They're compared with a plain model that shares no code with the program and solves the
-  game forward. The predecessors and crownings are compared with the legal moves. The owner's
+  game forward. The steps backward and the crownings are compared with the legal moves. The owner's
   summaries of the international game, and four lines of its listing, are tests too.
 - That a run finishes, and with the model's tables. Simulations have up to 40 computers, up to 60
   slices a table, and spells in which each fault strikes up to 99 percent of the time. After each
-  tick, a referee that doesn't use the ledger checks the disks and messages against the rules.
+  tick, a referee that's separate from the proofs checks the disks and messages against the rules.
 - That those simulations include positions whose crownings win sooner or later, or lose sooner or
   later, than their other steps.
 - That slices do leave in the middle of a round, with half-completed counts and queued findings.
 - That `--tables` gives the same lines as the whole job, in the same order, under faults, and that the
   computers start and the limits count only the tables that are needed.
-- The count of a job's positions, and a refusal's line and exit code.
+- A refusal's line and exit code.
 - That larger jobs pass the check. The scripts in test/ solve four pieces of the simple game on 8 by
   8 and on 10 by 10, where games last up to 61 plies. slow/four_pieces.sh solves four of the
   international game on 10 by 10, and slow/four_kings.sh four kings against one. Those two are run by
   hand.
 - That each option and each kind of fault takes effect, and that a tiny job of the simple game stays
-  quick with 65,535 slices, with 10,000 computers, or with the longest delay.
+  quick with 65,535 slices, with 10,000 computers and no losses or crashes, or with the longest delay.
+  Those are tried one at a time. Together, they can take minutes and gigabytes.
 - That handovers don't hold a job up. With no losses or crashes, a small job's ticks stay within a
   fixed multiple of the delay, however often computers are asked to hand slices over. This is tested
   with the simple game.
