@@ -37,3 +37,54 @@ README.md or NOTES.md names each of these gaps, but they could hurt a user.
 ### Also noticed
 `--help > /dev/full` says that it couldn't write, but exits with 101. The listing and the summary exit
 with 1, as README.md says.
+
+## 2027-01-09, second review, at 1f5c68e
+
+**One bug, in memory use. No wrong result was found.** Times are from up to four jobs at once on four
+cores.
+
+### Bug: with many slices, a job takes ten times the memory that README.md gives
+
+    --rules international --size 10 --pieces 5 --tables KKKKvK --summary --slices 10000
+
+- **The right answer** is about 1.4 GB. README.md gives about 55 bytes a position for such a job, or
+  1.3 GB, and 0.5 GB for a million slices to keep track of, where this job has 160,000. It warns of
+  more only from `--max-delay`, which is at its default here, and from several extremes together. The
+  limits are there so that a job that can't fit isn't accepted in silence, and this one is under a
+  quarter of each.
+- **The program** took 13.5 GB and 20 minutes, and printed nothing until the end. Its summary was
+  right, but it wouldn't have fitted on an 8 GB machine. The same job takes 1.2 GB and one minute
+  without `--slices`, and 1.7 GB and two minutes with `--slices 1000`.
+- **To see it in 15 seconds,** use `--tables KKKvK`. It takes 0.65 GB with `--slices 10000`, and 0.08
+  without. With no faults and `--max-delay 1`, it takes 0.94 GB. The same tables and slices on 4 by 4
+  take 0.05 GB.
+- **The simple game does it too.** `--size 8 --pieces 5 --summary` takes 0.07 GB and 6 seconds, and
+  with `--slices 10000` it takes 0.69 GB and two minutes.
+
+### What was tried
+- **Whole listings of large jobs.** A separate checker, with its own moves, read 213 million lines. It
+  found no position twice, every result and count of plies following from the moves, and every move
+  legal and best. It looked up Black's replies as README.md says to. The international jobs were 8
+  pieces on 5 by 5, 6 on 6 by 6, 5 on 7 by 7 and 4 on 10 by 10, and the simple ones 8 on 6 by 6 and 5
+  on 9 by 9. They had captures of up to five pieces, and 150,000 that end where they began.
+- **Jobs near the limit on positions,** of up to 73 million, with the default computers and faults.
+  All finished within two and a half minutes. Only five kings against one on 9 by 9 was well over
+  README.md's memory, at 67 bytes a position, or 4.2 GB.
+- **`-v` against the closing count.** In 600 random jobs with up to 22 computers, they agreed on the
+  crashes and handovers, there was one start and one finish for each slice, and `-v` changed neither
+  the run nor the summary. One job gave the same bytes four times over, once on a single core.
+- **Output and signals.** A non-blocking pipe, a reader that waits 75 seconds, a limit on file size,
+  a full or closed standard error, both outputs in one file, and a stop, an interrupt or a kill midway.
+- **Options** that are misspelled, have no value, or have numbers in other forms.
+
+### For the owner to decide
+1. **International jobs with many tables take minutes on ordinary settings.** The first review's
+   second question isn't only about the limit on slices. `--rules international --size 4 --pieces 8`
+   has 210 tables, is under a hundredth of both limits, and takes 1.2 seconds. With `--max-delay 1000`
+   it takes 82, and with `--crashes 0` as well, 237, or 172 without handovers. `--rules international
+   --size 6 --pieces 5` takes 8 seconds, but 49 with `--nodes 20 --slices 100`, and 217 with `--nodes
+   100 --slices 100`. README.md says that staying quick is tested only with the simple game. Should it
+   hold of both?
+
+The first review asks whether `--max-delay` should count toward a limit. The ticket for the
+international game (c6bc1ce) has already said no.
