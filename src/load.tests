@@ -12,8 +12,8 @@ const usual = Conditions {
 }
 
 // Flying kings have many steps, so each round has many findings for each position.
-fn three_kings(size: Int, slices: Int) -> Plan {
-  whole = Plan(size, 4, slices, :international)
+fn three_kings(slices: Int) -> Plan {
+  whole = Plan(6, 4, slices, :international)
   whole.narrowed_to(whole.tables_named(["KKKvK"]))
 }
 
@@ -28,10 +28,38 @@ fn batches_queued(cluster: Cluster) -> Int {
 }
 
 test "three kings against one in 300 slices queue far fewer batches than they have positions" {
-  plan = three_kings(6, 300)
+  plan = three_kings(300)
   var cluster = Cluster(plan, usual)
   while not cluster.is_done() {
     cluster.tick()
     expect batches_queued(cluster) < plan.position_count() / 5
+  }
+}
+
+type Few = Int where 1 <= it <= 4
+type Slices = Int where 1 <= it <= 400
+type Rare = Int where 0 <= it <= 10
+type Chance = Int where 0 <= it <= 40
+
+// A club plans by the two numbers that the limits count. A batch takes as much memory as ten or
+// twenty positions, so there mustn't be one for each position, or for each pair of slices.
+test "the queues grow only with the positions and with the slices to keep track of" (
+  seed: Int,
+  nodes: Few,
+  slices: Slices,
+  max_delay: Few,
+  loss: Chance,
+  repeats: Chance,
+  crashes: Rare,
+  handovers: Chance,
+) {
+  set_time_limit(120s)
+  plan = each(three_kings(slices), Plan(6, 4, slices))
+  room = plan.position_count() / 16 + nodes * (plan.slice_count() + 300)
+  links = Links { loss, repeats, max_delay }
+  var cluster = Cluster(plan, Conditions { nodes, seed, links, crashes, handovers })
+  while not cluster.is_done() {
+    cluster.tick()
+    expect batches_queued(cluster) <= room
   }
 }
