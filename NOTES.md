@@ -55,4 +55,6 @@ Each holds in both games, `--rules simple` and `--rules international`.
 - Only a table's own findings hold up its draws.
 - A computer that's asked to hand a slice over picks among those in work that haven't changed hands
   in their present round. If there's none, it hands nothing over in that tick.
+- A computer that has many findings queued lets its other slices wait before they begin their next
+  round. They go on counting findings meanwhile.
 - A slice may leave in the middle of a round, with its queued findings.

@@ -104,6 +104,28 @@ test "the rules hold through longer games, with many faults of every kind" {
   expect referee.mid_round_handovers(plan, truth) > 50
 }
 
+test "the rules hold while slices wait for room to begin their rounds" {
+  set_time_limit(120s)
+  (plan, truth) = (Plan(6, 3, 150), Truth(6, 3))
+  links = Links { loss: 20, repeats: 50, max_delay: 2 }
+  conditions = Conditions { nodes: 2, seed: each(1..=2), links, crashes: 4, handovers: 10 }
+  var cluster = Cluster(plan, conditions), referee = Referee(), has_waited = false
+  while not has_waited {
+    expect not cluster.is_done()
+    cluster.tick()
+    referee.watch(cluster, truth)
+
+    // Handovers alone wouldn't leave this many of one computer's slices in each of two rounds.
+    rounds = cluster.machines[0].disk.holdings.filter_map(holding => {
+      if holding is :working(slice) { slice.round } else { none }
+    })
+
+    has_waited = 10 < rounds.count(round => round == rounds.min()) < rounds.size - 10
+  }
+
+  finish(edit cluster, edit referee, truth)
+}
+
 // Counting a crowning in the wrong round, or not at all, would get one of these kinds wrong.
 test "those games have each way for a position's crownings to differ from its other steps" {
   truth = Truth(4, 4, :international)

@@ -4,10 +4,17 @@ import ./bulletin { Bulletin, NodeCount, NodeId, Notice }
 import ./history
 import ./ledger { Ledger }
 import ./library { Library, Page }
+import ./material { Table }
 import ./outcome { Plies }
 import ./plan { Plan, SliceId }
 import ./rounds { Report, is_quiet, next_step }
 import ./slice { Batch, BatchId, Slice, has_counted }
+
+// A batch and its messages take a few hundred bytes, so this adds about ten to each position.
+const positions_per_batch = 32
+
+// A table with few slices has room for all of their batches, however small it is.
+const spare_batches = 256
 
 // A slice on its way to a new owner, with the notice that the new owner will post.
 pub data Parcel { slice: Slice, notice: Notice }
@@ -295,18 +302,36 @@ fn Solver.advance_together(edit self, plan: Plan, ids: [SliceId]) {
   // The round really is over, however old the reports are.
   prove every other, heard in @bulletin.notices { @ledger.history.bears_out(other, heard.report) }
   proof history.reading_reports(@ledger.history, plan.table_number(ids[0]), reports, round)
+  var room = @room_for_batches(plan, plan.table_of(ids[0]))
   for id in ids {
     invariant @keeps_slices_of(old self) and @ledger.comes_from(old @ledger, @me)
 
     spec before = self
     if step is :declare_draws {
       @declare_draws(plan, id, round, reports)
-    } else {
-      @begin_round_after(plan, id, round)
+    } else if room > 0 {
+      room -= @begin_round_after(plan, id, round)
     }
 
     proof slices_stay_kept(old self, before, self)
   }
+}
+
+// How many more batches the table's slices may queue here. Each slice can have one for every other,
+// so if they all began a round at once, the batches would take far more memory than the table.
+// Those that wait still count the findings that they're sent, so the queues always empty.
+fn Solver.room_for_batches(self, plan: Plan, table: Table) -> Int {
+  var room = spare_batches + plan.slices_per_table
+  first = plan.first_slice(table)
+  for holding in @holdings[first..first + plan.slices_per_table] {
+    match holding {
+      :working(slice) => room += slice.cells.value.size() / positions_per_batch - slice.outbox.size
+      :leaving(parcel) => room -= parcel.slice.outbox.size
+      :nothing | :unstarted => {}
+    }
+  }
+
+  room
 }
 
 fn Solver.round_of(self, id: SliceId) -> Plies? {
@@ -324,17 +349,20 @@ fn Solver.post_report(edit self, id: SliceId) {
   @bulletin.post(id, Notice { ..@bulletin.notices[id], report })
 }
 
-fn Solver.begin_round_after(edit self, plan: Plan, id: SliceId, round: Plies) {
+// Returns how many batches the slice has queued by doing so.
+fn Solver.begin_round_after(edit self, plan: Plan, id: SliceId, round: Plies) -> Size {
   proved require identical(plan, @ledger.history.plan)
   proved require @ledger.history.is_over(plan.table_number(id), round)
   proved require @ledger.history.was_busy(plan.table_number(id), round)
 
-  :working(slice) = edit @holdings[id] else return
-  if slice.report()?.round != round { return }
+  :working(slice) = edit @holdings[id] else return 0
+  if slice.report()?.round != round { return 0 }
   spec before = slice
   slice.begin_next_round(plan)
+  queued = slice.outbox.size
   proof history.going_on(@ledger.history, before, slice)
   @ledger = proof_only(@ledger.with_holding(id, @holdings[id]))
+  queued
 }
 
 fn Solver.declare_draws(edit self, plan: Plan, id: SliceId, round: Plies, reports: [Report?]) {
