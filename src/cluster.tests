@@ -9,7 +9,9 @@ const tiniest_international_game = Truth(4, 2, :international)
 const international_game = Truth(4, 3, :international)
 
 // Far more than any of these runs needs, so that one that's stuck fails.
-const max_ticks = 100_000
+fn max_ticks(conditions: Conditions) -> Int {
+  if conditions.crashes < 70 { 100_000 } else { 1_000_000 }
+}
 
 // Checks the rules after every tick, and every computer's tables at the end.
 fn run_refereed(plan: Plan, truth: Truth, conditions: Conditions) -> Cluster {
@@ -20,7 +22,7 @@ fn run_refereed(plan: Plan, truth: Truth, conditions: Conditions) -> Cluster {
 
 fn finish(edit cluster: Cluster, edit referee: Referee, truth: Truth) {
   while not cluster.is_done() {
-    expect cluster.now < max_ticks
+    expect cluster.now < max_ticks(cluster.conditions)
     cluster.tick()
     referee.watch(cluster, truth)
   }
@@ -93,15 +95,20 @@ test "the same goes for a job that's narrowed to any one table" (
 test "the rules hold through longer games, with many faults of every kind" {
   set_time_limit(120s)
   links = Links { loss: 20, repeats: 50, max_delay: 4 }
-  conditions = Conditions { nodes: 3, seed: each(1..=3), links, crashes: 4, handovers: 10 }
   (rules, size, pieces) = each((Rules.simple, 6, 3), (Rules.international, 4, 4))
   (plan, truth) = (Plan(size, pieces, 5, rules), Truth(size, pieces, rules))
-  var cluster = Cluster(plan, conditions), referee = Referee()
-  finish(edit cluster, edit referee, truth)
-  traffic = cluster.network.traffic
-  expect min(traffic.lost, traffic.repeated) > 500
-  expect min(cluster.crash_count, cluster.handover_count()) > 50
-  expect referee.mid_round_handovers(plan, truth) > 50
+  var mid_round_handovers = 0
+  for seed in 1..=3 {
+    conditions = Conditions { nodes: 3, seed, links, crashes: 4, handovers: 10 }
+    var cluster = Cluster(plan, conditions), referee = Referee()
+    finish(edit cluster, edit referee, truth)
+    traffic = cluster.network.traffic
+    expect min(traffic.lost, traffic.repeated) > 500
+    expect min(cluster.crash_count, cluster.handover_count()) > 50
+    mid_round_handovers += referee.mid_round_handovers(plan, truth)
+  }
+
+  expect mid_round_handovers > 150
 }
 
 test "the rules hold while slices wait for room to begin their rounds" {

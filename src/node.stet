@@ -6,6 +6,7 @@
 import ./bulletin { Bulletin, NodeCount, NodeId }
 import ./ledger { Ledger }
 import ./library { Page }
+import ./outcome { Plies }
 import ./plan { Plan, SliceId }
 import ./slice { Batch, BatchId }
 import ./solver { Parcel, Solver }
@@ -16,7 +17,7 @@ pub type Message =
   | findings(Batch)
   | counted(BatchId)
   | gossip(Bulletin)
-  | parcel(Parcel)
+  | parcel(Frozen<Parcel>)
   | page_wanted(SliceId)
   | page(SliceId, Page)
 
@@ -46,8 +47,8 @@ pub proof fn mail_still_fits(mail: [Envelope], earlier: Ledger, later: Ledger, a
 // What every computer is told before it begins. `patience` is how long to wait before asking again.
 pub data Job { plan: Plan, nodes: NodeCount, patience: Tick }
 
-// Identifies a message that needs an answer.
-type Request = batch(BatchId) | parcel(SliceId) | page(SliceId)
+// Identifies something that needs an answer. A slice's batches of one round are sent together.
+type Request = findings(SliceId, Plies) | parcel(SliceId) | page(SliceId)
 
 // This is all in memory, and a crash loses it.
 pub type Node {
@@ -124,12 +125,12 @@ pub fn Node.save_and_send(edit self, job: Job, edit disk: Solver, now: Tick) -> 
   disk = copy @solver
   var mail = replace(edit @replies, [])
   var last_asked = Map<Request, Tick>()
-  for (request, envelope) in take @unanswered() {
+  for request in @unanswered() {
     if @last_asked.get(request) is some(then) and now - then < job.patience {
       last_asked[request] = then
     } else {
       last_asked[request] = now
-      mail.push(envelope)
+      mail.append(@envelopes_for(request))
     }
   }
 
@@ -145,27 +146,37 @@ pub fn Node.save_and_send(edit self, job: Job, edit disk: Solver, now: Tick) -> 
 }
 
 // Everything that this computer is waiting for. Every computer collects every finished slice.
-fn Node.unanswered(self) -> List<(Request, Envelope)> {
-  claim every (_, envelope) in result { envelope.fits(@solver.ledger) }
-
-  var requests = List<(Request, Envelope)>()
-  for batch in @solver.queued() {
-    requests.push((:batch(batch.id), @to_owner(batch.id.to, :findings(batch))))
-  }
-
-  for slice, holding in @solver.holdings {
-    :leaving(parcel) = holding else continue
-    envelope = Envelope { from: @solver.me, to: parcel.notice.owner, message: :parcel(parcel) }
-    requests.push((:parcel(slice), envelope))
-  }
-
-  for slice, notice in @solver.bulletin.notices {
-    if notice.is_finished and not @solver.library.has(slice) {
-      requests.push((:page(slice), @to_owner(slice, :page_wanted(slice))))
+fn Node.unanswered(self) -> List<Request> {
+  var requests = List<Request>()
+  for id, holding in @solver.holdings {
+    match holding {
+      :working(slice) if not slice.outbox.is_empty() => requests.push(:findings(id, slice.round))
+      :leaving(_) => requests.push(:parcel(id))
+      else => {}
     }
   }
 
+  for id, notice in @solver.bulletin.notices {
+    if notice.is_finished and not @solver.library.has(id) { requests.push(:page(id)) }
+  }
+
   requests
+}
+
+fn Node.envelopes_for(self, request: Request) -> List<Envelope> {
+  claim all_fit(result, @solver.ledger)
+
+  match request {
+    :findings(id, _) => {
+      :working(slice) = @solver.holdings[id] else panic("the slice isn't being worked on here")
+      slice.outbox.map(batch => @to_owner(batch.id.to, :findings(batch)))
+    }
+    :parcel(id) => {
+      :leaving(parcel) = @solver.holdings[id] else panic("the slice isn't leaving")
+      [Envelope { from: @solver.me, to: parcel.notice.owner, message: :parcel(parcel) }]
+    }
+    :page(id) => [@to_owner(id, :page_wanted(id))]
+  }
 }
 
 fn Node.to_owner(self, slice: SliceId, take message: Message) -> Envelope {

@@ -41,9 +41,13 @@ pub type Slice {
   claim every batch in @outbox { batch.id.from == @id and batch.id.round == @round }
 
   // So an acknowledgment stands for just one batch.
-  claim every one in @outbox {
-    every other in @outbox { one.id != other.id or identical(one, other) }
+  claim has_distinct_ids(@outbox)
+
+spec fn has_distinct_ids(batches: [Batch]) -> Bool {
+  every at, one in batches {
+    every other_at, other in batches { one.id != other.id or at == other_at }
   }
+}
 
 pub fn Slice.start(plan: Plan, id: SliceId, library: Library) -> Slice {
   proved require library.is_ready_for(plan, plan.table_of(id))
@@ -173,7 +177,7 @@ fn count_each(edit cells: Cells, findings: [Finding]) {
 pub fn Slice.acknowledge(edit self, batch: BatchId) {
   claim @has_only_dropped(batch, old self)
 
-  @outbox.retain(queued => queued.id != batch)
+  if @outbox.find_where(queued => queued.id == batch) is some(at) { _ = @outbox.swap_remove(at) }
 }
 
 // That batch has left the queue, and nothing else has changed.
@@ -342,6 +346,7 @@ fn into_batches(
     any batch in result { batch.id.to == to and batch.findings.value == findings }
   }
 
+  claim has_distinct_ids(result)
   claim every batch in result {
     batch.id.from == from
       and batch.id.round == round

@@ -20,9 +20,9 @@ const spare_batches = 256
 pub data Parcel { slice: Slice, notice: Notice }
 
 // What this computer has of a slice. A finished one is in the library instead. One that's leaving
-// is not worked on here, and is kept only until it's known to have arrived. It's boxed, as every
-// save copies a holding for each slice.
-pub type Holding = nothing | unstarted | working(Slice) | leaving(Box<Parcel>)
+// is not worked on here, and is kept only until it's known to have arrived. Its parcel is shared,
+// as every save copies a holding for each slice.
+pub type Holding = nothing | unstarted | working(Slice) | leaving(Frozen<Parcel>)
 
 pub type Solver {
   pub readonly me: NodeId,
@@ -168,7 +168,7 @@ pub fn Solver.hand_over(edit self, id: SliceId, to: NodeId) {
   notice = Notice { ..current, owner: to, handovers: current.handovers + 1 }
   parcel = Parcel { slice: slice.packed(), notice }
   proof history.packing(@ledger.history, slice, parcel)
-  @holdings[id] = :leaving(Box.of(parcel))
+  @holdings[id] = :leaving(Frozen.of(parcel))
   @ledger = proof_only(@ledger.with_holding(id, @holdings[id]))
 }
 
