@@ -19,6 +19,9 @@ try() {
   test "$used" -le "$megabytes"
 }
 
+try 500 '' '--slices 1000 --max-delay 65535'
+try 500 '' '--nodes 100 --max-delay 65535'
+
 kings='--rules international --size 10 --pieces 5 --tables'
 try 350 "$kings KKKvK" '--slices 10000'
 try 350 '--size 8 --pieces 5' '--slices 10000'

@@ -63,3 +63,33 @@ test "the queues grow only with the positions and with the slices to keep track 
     expect batches_queued(cluster) <= room
   }
 }
+
+// Counts a bulletin by its notices, since each takes about as much memory as another message.
+fn load_in_flight(cluster: Cluster) -> Int {
+  var load = 0
+  for _, envelopes in cluster.network.in_flight {
+    for envelope in envelopes {
+      load += if envelope.message is :gossip(bulletin) { bulletin.notices.size } else { 1 }
+    }
+  }
+
+  load
+}
+
+// Counting is slow, so it's done only a few times in each journey.
+fn expect_load_within(limit: Int, plan: Plan, conditions: Conditions) {
+  var cluster = Cluster(plan, conditions)
+  while not cluster.is_done() {
+    cluster.tick()
+    if cluster.now % conditions.links.max_delay.ceil_div(64) == 0 {
+      expect load_in_flight(cluster) <= limit
+    }
+  }
+}
+
+test "the slowest network stays nearly empty, with many slices or many computers" {
+  set_time_limit(120s)
+  (slices, nodes) = each((1000, 4), (8, 100))
+  links = Links { ..usual.links, max_delay: 65_535 }
+  expect_load_within(1_000_000, Plan(4, 2, slices), Conditions { ..usual, nodes, links })
+}
