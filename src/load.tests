@@ -1,7 +1,8 @@
 // What a run holds at once, beyond its tables. These tests count things, so they give the same
 // answer on any machine. slow/memory.sh measures the bytes.
+import ./board { Rules }
 import ./cluster { Cluster, Conditions }
-import ./network { Links }
+import ./network { Delay, Links }
 import ./plan { Plan }
 
 const usual = Conditions {
@@ -92,4 +93,21 @@ test "the slowest network stays nearly empty, with many slices or many computers
   (slices, nodes) = each((1000, 4), (8, 100))
   links = Links { ..usual.links, max_delay: 65_535 }
   expect_load_within(1_000_000, Plan(4, 2, slices), Conditions { ..usual, nodes, links })
+}
+
+// The limit has no delay in it, as --max-delay counts toward neither of the command's limits.
+test "the network holds only so much, however slow it is and whatever goes wrong" (
+  seed: Int,
+  nodes: Few,
+  slices: Slices,
+  max_delay: Delay,
+  loss: Chance,
+  repeats: Chance,
+  crashes: Rare,
+  handovers: Rare,
+) {
+  set_time_limit(120s)
+  plan = Plan(4, 2, slices, each(Rules.all))
+  links = Links { loss, repeats, max_delay }
+  expect_load_within(1_500_000, plan, Conditions { nodes, seed, links, crashes, handovers })
 }
