@@ -1,5 +1,6 @@
 // What a run holds at once, beyond its tables. These tests count things, so they give the same
 // answer on any machine. slow/memory.sh measures the bytes.
+import sim
 import ./board { Rules }
 import ./cluster { Cluster, Conditions }
 import ./network { Delay, Links }
@@ -110,4 +111,27 @@ test "the network holds only so much, however slow it is and whatever goes wrong
   plan = Plan(4, 2, slices, each(Rules.all))
   links = Links { loss, repeats, max_delay }
   expect_load_within(1_500_000, plan, Conditions { nodes, seed, links, crashes, handovers })
+}
+
+// Copying or listing slices is where a computer's time goes, and both allocate. A slow network has
+// far more ticks than the last test lets it have messages, so this allows nothing for a tick.
+test "a run's work goes by its messages and handovers, however many ticks it waits" (
+  seed: Int,
+  nodes: Few,
+  slices: Slices,
+  max_delay: Delay,
+  loss: Chance,
+  crashes: Rare,
+  handovers: Chance,
+) {
+  set_time_limit(120s)
+  plan = Plan(4, 2, slices, each(Rules.all))
+  links = Links { loss, max_delay }
+  var cluster = Cluster(plan, Conditions { nodes: nodes + 1, seed, links, crashes, handovers })
+  var bytes = 0
+  while not cluster.is_done() {
+    bytes += sim.bytes_allocated(() => for _ in 0..max_delay { cluster.tick() })
+    events = cluster.network.traffic.sent + cluster.handover_count()
+    expect bytes <= 1_000_000 + events * (2000 + 100 * plan.slice_count())
+  }
 }
