@@ -51,6 +51,9 @@ Each holds in both games, `--rules simple` and `--rules international`.
   only the last counts, as with the other options.
 - `--max-delay` counts toward no limit.
 - A crash destroys a computer's memory, and spares its disk.
+- A crash doesn't make a computer ask again any sooner, as it saves when it last asked.
+- On a slow network a computer works, asks and gossips only every so many ticks, and the more so the
+  larger the job. It answers a message, crashes, or hands a slice over in any tick.
 - A late copy of a finding that has been counted and saved isn't in flight. It changes nothing.
 - Only a table's own findings hold up its draws.
 - A computer that's asked to hand a slice over picks among those in work that haven't changed hands

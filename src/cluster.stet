@@ -4,9 +4,10 @@ import random
 import ./bulletin { Bulletin, NodeCount, NodeId }
 import ./ledger { Ledger }
 import ./network { Links, Network, Percent, strikes }
-import ./node { Envelope, Job, Node, Tick, all_fit, mail_still_fits }
+import ./node { Envelope, Job, Node, all_fit, mail_still_fits }
 import ./plan { Plan }
 import ./solver { Solver, others_still_fit }
+import ./timetable { Pace, Tick }
 
 // The same conditions always give the same run.
 pub data Conditions {
@@ -19,16 +20,13 @@ pub data Conditions {
 
 const max_downtime = 20
 
-pub type Power = on(Node) | off_until(Tick)
+pub type Power = on | off_until(Tick)
+
+// Between its turns, a computer has nothing in memory that isn't on its disk.
 pub data Machine { disk: Solver, power: Power = :off_until(0) }
 
-// Between its turns, a computer has nothing left to send.
 spec fn Machine.fits(self, ledger: Ledger, id: NodeId) -> Bool {
-  @disk.me == id
-    and @disk.fits(ledger)
-    and if @power is :on(node) {
-      node.solver.me == id and node.solver.fits(ledger) and node.replies.is_empty()
-    }
+  @disk.me == id and @disk.fits(ledger)
 }
 
 proof fn machine_still_fits(
@@ -45,9 +43,6 @@ proof fn machine_still_fits(
   claim machine.fits(later, id)
 
   others_still_fit(machine.disk, earlier, later, actor)
-
-  // The same goes for its memory.
-  if machine.power is :on(node) { others_still_fit(node.solver, earlier, later, actor) }
 }
 
 pub type Cluster {
@@ -79,7 +74,7 @@ pub fn Cluster.new(take plan: Plan, conditions: Conditions) -> Cluster {
     rng: random.stream(seed, 1),
     machines: List.filled_by(nodes, me => Machine { disk: Solver(plan, me, nodes) }),
     ledger: proof_only(Ledger.first(plan, nodes)),
-    job: Job { plan, nodes, patience: 2 * links.max_delay },
+    job: Job { pace: Pace(plan, nodes, links.max_delay), plan, nodes },
     network: Network(links, random.stream(seed, 0)),
   }
 }
@@ -97,10 +92,8 @@ pub fn Cluster.tick(edit self) {
 
     spec before = @ledger
     match @machines[id].power {
-      :on(_) => @run(id, arrivals.swap_remove(id) else [])
-      :off_until(restart) => if @now >= restart {
-        @machines[id].power = :on(Node.boot(@machines[id].disk))
-      }
+      :on => @run(id, arrivals.swap_remove(id) else [])
+      :off_until(restart) => if @now >= restart { @machines[id].power = :on }
     }
 
     prove every _, inbox in arrivals { all_fit(inbox, @ledger) } by {
@@ -121,37 +114,57 @@ fn by_recipient(
   piles
 }
 
-// Half of the crashes strike before the save, and undo all that the computer has heard and done in
-// this tick. The others strike after it, partway through sending.
+// Either fault can strike in any tick, but a computer takes a turn only if it has something to do.
 fn Cluster.run(edit self, id: NodeId, inbox: [Envelope]) {
   proved require all_fit(inbox, @ledger)
   claim @ledger.comes_from(old @ledger, id) and @machines.size == old @machines.size
 
-  edit machine = @machines[id]
-  :on(node) = edit machine.power else panic("the computer is off")
-  node.catch_up(@ledger)
-  receive_all(edit node, inbox)
-  node.work(@job)
-  if strikes(@conditions.handovers, edit @rng) { hand_over_any(edit node, @job.nodes, edit @rng) }
-
+  is_asked_to_hand_over = strikes(@conditions.handovers, edit @rng)
   is_crashing = strikes(@conditions.crashes, edit @rng)
-  if not is_crashing or strikes(50, edit @rng) {
-    var mail = node.save_and_send(@job, edit machine.disk, @now)
-
-    // The turn counts only now that it's saved. A crash before this leaves the ledger as it was.
-    @ledger = machine.disk.ledger
-    prove every _, envelopes in @network.in_flight { all_fit(envelopes, @ledger) } by {
-      mail_still_fits(envelopes, old @ledger, @ledger, id)
-    }
-
-    if is_crashing { mail.truncate(@rng.between(0, mail.size)) }
-    for envelope in take mail { @network.send(envelope, @now) }
+  disk = @machines[id].disk
+  has_work = disk.timetable.is_beat(@now) or not inbox.is_empty()
+  if has_work or (is_asked_to_hand_over and not disk.slices_free_to_go().is_empty()) {
+    @take_turn(id, inbox, is_asked_to_hand_over, is_crashing)
   }
 
   if is_crashing {
-    machine.power = :off_until(@now + @rng.between(1, max_downtime))
+    @machines[id].power = :off_until(@now + @rng.between(1, max_downtime))
     @crash_count += 1
   }
+}
+
+// Half of the crashes strike before the save, and undo all that the computer has heard and done in
+// this tick. The others strike after it, partway through sending.
+fn Cluster.take_turn(
+  edit self,
+  id: NodeId,
+  inbox: [Envelope],
+  is_asked_to_hand_over: Bool,
+  is_crashing: Bool,
+) {
+  proved require all_fit(inbox, @ledger)
+  claim @ledger.comes_from(old @ledger, id) and @machines.size == old @machines.size
+
+  edit machine = @machines[id]
+  var node = Node.load(machine.disk)
+  node.catch_up(@ledger)
+  receive_all(edit node, inbox)
+  is_beat = node.solver.timetable.is_beat(@now)
+  if is_beat { node.work(@job) }
+  if is_asked_to_hand_over { hand_over_any(edit node, @job.nodes, edit @rng) }
+  if is_beat { node.speak_up(@job, @now) }
+  if is_crashing and strikes(50, edit @rng) { return }
+
+  var mail = node.save_and_send(edit machine.disk)
+
+  // The turn counts only now that it's saved. A crash before this leaves the ledger as it was.
+  @ledger = machine.disk.ledger
+  prove every _, envelopes in @network.in_flight { all_fit(envelopes, @ledger) } by {
+    mail_still_fits(envelopes, old @ledger, @ledger, id)
+  }
+
+  if is_crashing { mail.truncate(@rng.between(0, mail.size)) }
+  for envelope in take mail { @network.send(envelope, @now) }
 }
 
 fn receive_all(edit node: Node, inbox: [Envelope]) {

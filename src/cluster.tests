@@ -172,7 +172,7 @@ test "a computer hands over one of the slices that are free to go, and nothing i
     mine.adopt(parcel)
   }
 
-  var node = Node.boot(mine), rng = random.new(each(0..10))
+  var node = Node.load(mine), rng = random.new(each(0..10))
   for asked in 1..=5 {
     hand_over_any(edit node, 2, edit rng)
     expect node.solver.holdings.count(holding => holding is :leaving(_)) == min(asked, 3)
@@ -188,7 +188,7 @@ test "a crash can strike before the save, before the sending, or after both" {
 
     // The computer boots in the first tick. In the second it starts its slice and sends its news.
     for _ in 0..2 { cluster.tick() }
-    if cluster.machines[0].power is :on(_) { continue }
+    if cluster.machines[0].power is :on { continue }
     has_saved = cluster.machines[0].disk.holdings[0] is :working(_)
     has_sent = cluster.network.in_flight.any((_, mail) => mail.any(envelope => envelope.from == 0))
     seen.add((has_saved, has_sent))

@@ -11,7 +11,7 @@ pub fn between(plan: Plan, before: Machine, after: Machine) -> List<Text> {
     events.append(slice_events(plan, id, before.disk, after.disk))
   }
 
-  match (before.power is :on(_), after.power is :on(_)) {
+  match (before.power is :on, after.power is :on) {
     (false, true) => events.push("boots")
     (true, false) => events.push("crashes")
     else => {}

@@ -1,7 +1,8 @@
 // A simulated network, which loses, repeats, delays and reorders messages.
 import random
 import ./ledger { Ledger }
-import ./node { Envelope, Tick, all_fit }
+import ./node { Envelope, all_fit }
+import ./timetable { Tick }
 
 // A fault that always struck would let nothing finish.
 pub type Percent = Int where 0 <= it <= 99

@@ -6,12 +6,10 @@
 import ./bulletin { Bulletin, NodeCount, NodeId }
 import ./ledger { Ledger }
 import ./library { Page }
-import ./outcome { Plies }
 import ./plan { Plan, SliceId }
 import ./slice { Batch, BatchId }
 import ./solver { Parcel, Solver }
-
-pub type Tick = Size
+import ./timetable { Pace, Request, Tick }
 
 pub type Message =
   | findings(Batch)
@@ -44,28 +42,21 @@ pub proof fn mail_still_fits(mail: [Envelope], earlier: Ledger, later: Ledger, a
   claim all_fit(mail, later)
 }
 
-// What every computer is told before it begins. `patience` is how long to wait before asking again.
-pub data Job { plan: Plan, nodes: NodeCount, patience: Tick }
+// What every computer is told before it begins.
+pub data Job { plan: Plan, nodes: NodeCount, pace: Pace }
 
-// Identifies something that needs an answer. A slice's batches of one round are sent together.
-type Request = findings(SliceId, Plies) | parcel(SliceId) | page(SliceId)
-
-// This is all in memory, and a crash loses it.
-pub type Node {
-  pub readonly solver: Solver,
-  pub readonly replies: List<Envelope> = [],
-  last_asked: Map<Request, Tick> = Map(),
-}
-  claim all_fit(@replies, @solver.ledger)
+// A computer in the middle of a turn. This is all in memory, and a crash loses it.
+pub type Node { pub readonly solver: Solver, pub readonly mail: List<Envelope> = [] }
+  claim all_fit(@mail, @solver.ledger)
   claim every method except [catch_up] { @solver.ledger.comes_from(old @solver.ledger, @solver.me) }
   claim every method { @solver.me == old @solver.me }
 
-// Starts from what was last saved, whether for the first time or after a crash.
-pub fn Node.boot(disk: Solver) -> Node { Node { solver: disk } }
+// Each turn starts from what was last saved, whether or not there has been a crash since.
+pub fn Node.load(disk: Solver) -> Node { Node { solver: disk } }
 
 // Like Solver.catch_up, this does nothing at run time.
 pub fn Node.catch_up(edit self, ledger: ProofOnly<Ledger>) {
-  proved require ledger.is_sound() and @solver.fits(ledger) and @replies.is_empty()
+  proved require ledger.is_sound() and @solver.fits(ledger) and @mail.is_empty()
   claim identical(@solver.ledger, ledger)
 
   @solver.catch_up(ledger)
@@ -78,31 +69,29 @@ pub fn Node.receive(edit self, envelope: Envelope) {
   claim if envelope.message is :findings(batch)
       and old @solver.holdings[batch.id.to] is :working(_) {
     @solver.has_counted(batch)
-      and @replies
-        == old @replies
+      and @mail
+        == old @mail
           + [Envelope { from: @solver.me, to: envelope.from, message: :counted(batch.id) }]
   } else {
-    every reply in @replies {
-      reply.message is not :counted(_) or (old @replies).has(reply)
-    }
+    every reply in @mail { reply.message is not :counted(_) or (old @mail).has(reply) }
   }
 
   match envelope.message {
-    :findings(batch) => if @solver.count(batch) { @reply(envelope.from, :counted(batch.id)) }
+    :findings(batch) => if @solver.count(batch) { @send(envelope.from, :counted(batch.id)) }
     :counted(batch) => @solver.acknowledge(batch)
     :gossip(bulletin) => @solver.hear(bulletin)
     :parcel(parcel) => @solver.adopt(parcel)
     :page_wanted(slice) => if @solver.library.page(slice) is some(page) {
-      @reply(envelope.from, :page(slice, page))
+      @send(envelope.from, :page(slice, page))
     }
     :page(slice, page) => @solver.shelve(slice, page)
   }
 }
 
-fn Node.reply(edit self, to: NodeId, take message: Message) {
+fn Node.send(edit self, to: NodeId, take message: Message) {
   proved require Envelope { from: @solver.me, to, message }.fits(@solver.ledger)
 
-  @replies.push(Envelope { from: @solver.me, to, message })
+  @mail.push(Envelope { from: @solver.me, to, message })
 }
 
 pub fn Node.work(edit self, job: Job) {
@@ -117,31 +106,25 @@ pub fn Node.hand_over(edit self, slice: SliceId, to: NodeId) {
   @solver.hand_over(slice, to)
 }
 
-// This is the only way for a message to leave, so no crash can take back an acknowledgment.
-pub fn Node.save_and_send(edit self, job: Job, edit disk: Solver, now: Tick) -> List<Envelope> {
-  claim identical(disk, old @solver) and identical(@solver, disk)
-  claim all_fit(result, disk.ledger) and @replies.is_empty()
-
-  disk = copy @solver
-  var mail = replace(edit @replies, [])
-  var last_asked = Map<Request, Tick>()
-  for request in @unanswered() {
-    if @last_asked.get(request) is some(then) and now - then < job.patience {
-      last_asked[request] = then
-    } else {
-      last_asked[request] = now
-      mail.append(@envelopes_for(request))
-    }
+// Asks for whatever is due on this beat, and passes on the news.
+pub fn Node.speak_up(edit self, job: Job, now: Tick) {
+  for request in @solver.take_beat(job.pace, @unanswered(), now) {
+    @mail.append(@envelopes_for(request))
   }
-
-  @last_asked = last_asked
 
   // Each of the other computers gets the news in its turn.
   if job.nodes > 1 {
-    to = (@solver.me + 1 + now % (job.nodes - 1)) % job.nodes
-    mail.push(Envelope { from: @solver.me, to, message: :gossip(@solver.bulletin) })
+    turn = now / job.pace.beat % (job.nodes - 1)
+    @send((@solver.me + 1 + turn) % job.nodes, :gossip(@solver.bulletin))
   }
+}
 
+// This is the only way for a message to leave, so no crash can take back an acknowledgment.
+pub fn Node.save_and_send(take self, edit disk: Solver) -> List<Envelope> {
+  claim identical(disk, old @solver) and all_fit(result, disk.ledger)
+
+  Node { solver, mail } = take self
+  disk = solver
   mail
 }
 

@@ -9,6 +9,7 @@ import ./outcome { Plies }
 import ./plan { Plan, SliceId }
 import ./rounds { Report, is_quiet, next_step }
 import ./slice { Batch, BatchId, Slice, has_counted }
+import ./timetable { Pace, Request, Tick, Timetable }
 
 // A batch and its messages take a few hundred bytes, so this adds about ten to each position.
 const positions_per_batch = 32
@@ -29,6 +30,7 @@ pub type Solver {
   pub readonly holdings: List<Holding>,
   pub readonly bulletin: Bulletin,
   pub readonly library: Library,
+  pub readonly timetable: Timetable,
 
   // How everything stood when this computer last had a turn.
   pub readonly ledger: ProofOnly<Ledger>,
@@ -95,6 +97,7 @@ pub fn Solver.new(plan: Plan, me: NodeId, nodes: NodeCount) -> Solver {
     holdings,
     bulletin,
     library: Library(plan),
+    timetable: Timetable(),
     ledger: proof_only(Ledger.first(plan, nodes)),
   }
 }
@@ -211,8 +214,14 @@ pub fn Solver.shelve(edit self, slice: SliceId, page: Page) {
   @library.add(slice, page)
 }
 
+pub fn Solver.take_beat(edit self, pace: Pace, unanswered: [Request], now: Tick) -> List<Request> {
+  claim identical(self, Solver { ..old self, timetable: @timetable })
+
+  @timetable.take_beat(pace, unanswered, now)
+}
+
 // The batches that wait for an acknowledgment.
-pub fn Solver.queued(self) -> List<Batch> {
+fn Solver.queued(self) -> List<Batch> {
   claim every batch in result { @ledger.history.has_sent(batch) }
 
   var batches = List<Batch>()

@@ -1,0 +1,74 @@
+// When a computer speaks without being spoken to. The network holds all that was sent in the last
+// journey, so the longer a journey takes, the less often the computers can afford to speak.
+import ./bulletin { NodeCount }
+import ./outcome { Plies }
+import ./plan { Plan, SliceId }
+
+pub type Tick = Size
+
+// A computer works, asks and gossips once in each `beat`, and in between it only answers.
+// `patience` is how long it waits before asking again.
+pub data Pace { beat: Tick, patience: Tick } where beat >= 1
+
+// More beats get past losses and crashes sooner, so a small job has as many in a journey as will
+// send this many notices. A large one has the four that the default delay gives.
+const notices_a_journey = 250_000
+const min_beats_a_journey = 4
+const max_beats_a_journey = 1000
+
+// Findings and parcels are sent again too, and this many positions' weigh about as much as a
+// notice.
+const positions_a_notice = 64
+
+pub fn Pace.new(plan: Plan, nodes: NodeCount, max_delay: Tick) -> Pace {
+  notices_a_beat = nodes * plan.slice_count() + plan.position_count() / positions_a_notice
+  beats = (notices_a_journey / notices_a_beat).clamp(min_beats_a_journey, max_beats_a_journey)
+  beat = max_delay.ceil_div(beats)
+
+  // With the fewest beats, that's time for a message and its answer.
+  Pace { beat, patience: 2 * min(max_delay, min_beats_a_journey * beat) }
+}
+
+// Identifies something that needs an answer. A slice's batches of one round are sent together.
+pub type Request = findings(SliceId, Plies) | parcel(SliceId) | page(SliceId)
+
+// This is saved, or every crash would put another copy of each request on the network.
+pub type Timetable { next_beat: Tick, last_asked: Frozen<Map<Request, Tick>> }
+
+pub fn Timetable.new() -> Timetable { Timetable { next_beat: 0, last_asked: Frozen.of(Map()) } }
+
+// A computer that was off for a beat takes it late.
+pub fn Timetable.is_beat(self, now: Tick) -> Bool { now >= @next_beat }
+
+// Returns the requests that are due on this beat, and forgets those that have been answered.
+pub fn Timetable.take_beat(
+  edit self,
+  pace: Pace,
+  unanswered: [Request],
+  now: Tick,
+) -> List<Request> {
+  var due = List<Request>(), last_asked = Map<Request, Tick>()
+  for request in unanswered {
+    if @last_asked.value.get(request) is some(then) and now - then < pace.patience {
+      last_asked[request] = then
+    } else {
+      last_asked[request] = now
+      due.push(request)
+    }
+  }
+
+  @last_asked = Frozen.of(last_asked)
+  @next_beat = (now / pace.beat + 1) * pace.beat
+  due
+}
+
+test "a beat is one tick unless the network is slow, and it's longer in a larger job" {
+  (small, large) = (Plan(6, 3, 8), Plan(10, 5, 8))
+  for plan in [small, large] {
+    expect Pace(plan, 4, 1) == Pace { beat: 1, patience: 2 }
+    expect Pace(plan, 4, 4) == Pace { beat: 1, patience: 8 }
+  }
+
+  expect Pace(small, 4, 60_000) == Pace { beat: 60, patience: 480 }
+  expect Pace(large, 4, 60_000) == Pace { beat: 15_000, patience: 120_000 }
+}
