@@ -14,7 +14,7 @@ import ./timetable { Pace, Request, Tick }
 pub type Message =
   | findings(Batch)
   | counted(BatchId)
-  | gossip(Bulletin)
+  | gossip(Frozen<Bulletin>)
   | parcel(Frozen<Parcel>)
   | page_wanted(SliceId)
   | page(SliceId, Page)
