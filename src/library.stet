@@ -10,13 +10,25 @@ pub type Page = Frozen<List<Outcome>>
 // A position's outcome and a move that achieves it, unless the game is over.
 pub data Answer { outcome: Outcome, move: Move? }
 
-pub type Library { pub readonly pages: List<Page?> }
+pub type Library {
+  pub readonly pages: List<Page?>,
+
+  // The first slice that isn't here. Tables finish roughly in order, so a search begins there.
+  pub readonly first_gap: SliceId = 0,
+}
+  claim @first_gap <= @pages.size and every slice in 0..@first_gap { @pages[slice] is not none }
+  claim @first_gap == @pages.size or @pages[@first_gap] is none
 
 pub fn Library.new(plan: Plan) -> Library {
   Library { pages: List<Page?>.filled(plan.slice_count(), none) }
 }
 
-pub fn Library.add(edit self, slice: SliceId, page: Page) { @pages[slice] = page }
+pub fn Library.add(edit self, slice: SliceId, page: Page) {
+  claim @pages == (old @pages).with_item_at(slice, page)
+
+  @pages[slice] = page
+  while @first_gap < @pages.size and @pages[@first_gap] is not none { @first_gap += 1 }
+}
 
 pub fn Library.page(self, slice: SliceId) -> Page? { @pages[slice] }
 
@@ -26,7 +38,11 @@ pub spec fn Library.has_all_of(self, earlier: Library) -> Bool {
   every slice, page in earlier.pages { page is none or @pages.get(slice) is some(some(_)) }
 }
 
-pub fn Library.is_complete(self) -> Bool { @pages.all(page => page is not none) }
+pub fn Library.is_complete(self) -> Bool {
+  claim result == every page in @pages { page is not none }
+
+  @first_gap == @pages.size
+}
 
 // Says whether all the tables that this one's crownings or captures reach are here, down to their
 // last slice.
@@ -35,7 +51,11 @@ pub fn Library.is_ready_for(self, plan: Plan, table: Table) -> Bool {
     if table.reaches(plan.table_of(slice)) { @has(slice) }
   }
 
-  plan.slice_count().all_below(slice => @has(slice) or not table.reaches(plan.table_of(slice)))
+  for slice in @first_gap..plan.slice_count() {
+    if not @has(slice) and table.reaches(plan.table_of(slice)) { return false }
+  }
+
+  true
 }
 
 pub fn Library.outcome(self, plan: Plan, position: Position) -> Outcome {

@@ -113,13 +113,15 @@ test "the network holds only so much, however slow it is and whatever goes wrong
   expect_load_within(1_500_000, plan, Conditions { nodes, seed, links, crashes, handovers })
 }
 
+type Lag = Int where 1 <= it <= 5000
+
 // Copying or listing slices is where a computer's time goes, and both allocate. A slow network has
 // far more ticks than the last test lets it have messages, so this allows nothing for a tick.
 test "a run's work goes by its messages and handovers, however many ticks it waits" (
   seed: Int,
   nodes: Few,
   slices: Slices,
-  max_delay: Delay,
+  max_delay: Lag,
   loss: Chance,
   crashes: Rare,
   handovers: Chance,

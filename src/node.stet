@@ -139,8 +139,9 @@ fn Node.unanswered(self) -> List<Request> {
     }
   }
 
-  for id, notice in @solver.bulletin.notices {
-    if notice.is_finished and not @solver.library.has(id) { requests.push(:page(id)) }
+  notices = @solver.bulletin.notices
+  for id in @solver.library.first_gap..notices.size {
+    if notices[id].is_finished and not @solver.library.has(id) { requests.push(:page(id)) }
   }
 
   requests
