@@ -23,7 +23,7 @@ const max_downtime = 20
 pub type Power = on | off_until(Tick)
 
 // Between its turns, a computer has nothing in memory that isn't on its disk.
-pub data Machine { disk: Solver, power: Power = :off_until(0) }
+pub data Machine { disk: Solver, last_saved: Tick = 0, power: Power = :off_until(0) }
 
 spec fn Machine.fits(self, ledger: Ledger, id: NodeId) -> Bool {
   @disk.me == id and @disk.fits(ledger)
@@ -156,6 +156,7 @@ fn Cluster.take_turn(
   if is_crashing and strikes(50, edit @rng) { return }
 
   var mail = node.save_and_send(edit machine.disk)
+  machine.last_saved = @now
 
   // The turn counts only now that it's saved. A crash before this leaves the ledger as it was.
   @ledger = machine.disk.ledger

@@ -5,13 +5,19 @@ import ./plan { Plan, SliceId }
 import ./slice { Slice }
 import ./solver { Solver }
 
-pub fn between(plan: Plan, before: Machine, after: Machine) -> List<Text> {
+// Also brings `seen` up to date. On a slow network most ticks save nothing, and so cost nothing
+// here.
+pub fn since(plan: Plan, edit seen: Machine, machine: Machine) -> List<Text> {
   var events = List<Text>()
-  for id in 0..plan.slice_count() {
-    events.append(slice_events(plan, id, before.disk, after.disk))
+  if machine.last_saved != seen.last_saved {
+    for id in 0..plan.slice_count() {
+      events.append(slice_events(plan, id, seen.disk, machine.disk))
+    }
+
+    (seen.disk, seen.last_saved) = (machine.disk, machine.last_saved)
   }
 
-  match (before.power is :on, after.power is :on) {
+  match (replace(edit seen.power, machine.power) is :on, machine.power is :on) {
     (false, true) => events.push("boots")
     (true, false) => events.push("crashes")
     else => {}
@@ -22,7 +28,9 @@ pub fn between(plan: Plan, before: Machine, after: Machine) -> List<Text> {
 
 fn slice_events(plan: Plan, id: SliceId, before: Solver, after: Solver) -> List<Text> {
   (earlier, notice) = (before.bulletin.notices[id], after.bulletin.notices[id])
-  if notice.owner != after.me { return [] }
+  if notice.owner != after.me or earlier.is_finished or after.holdings[id] is :unstarted {
+    return []
+  }
 
   var events = List<Text>()
   name = "{plan.table_of(id).name(plan.board.rules)}/{id % plan.slices_per_table}"

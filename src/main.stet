@@ -82,12 +82,14 @@ fn Options.refusal(self, plan: Plan) -> Text? {
   none
 }
 
-fn tick_aloud(edit cluster: Cluster) {
-  before = copy cluster.machines
-  cluster.tick()
-  for id, machine in cluster.machines {
-    for event in events.between(cluster.job.plan, before[id], machine) {
-      io.print_error("tick {cluster.now}: node {id} {event}")
+fn run_aloud(edit cluster: Cluster) {
+  var seen = copy cluster.machines
+  while not cluster.is_done() {
+    cluster.tick()
+    for id, machine in cluster.machines {
+      for event in events.since(cluster.job.plan, edit seen[id], machine) {
+        io.print_error("tick {cluster.now}: node {id} {event}")
+      }
     }
   }
 }
@@ -116,8 +118,10 @@ fn main() -> u8 {
   }
 
   var cluster = Cluster(plan, options.conditions())
-  while not cluster.is_done() {
-    if options.verbose { tick_aloud(edit cluster) } else { cluster.tick() }
+  if options.verbose {
+    run_aloud(edit cluster)
+  } else {
+    while not cluster.is_done() { cluster.tick() }
   }
 
   library = cluster.machines[0].disk.library

@@ -128,6 +128,7 @@ test "each option sets its own part of the simulation" with scenarios {
 test "--verbose tells of every start, finish, crash and handover once" with scenarios {
   (job, tables) = each(
     ("--size 4", "1v1 2v1"),
+    ("--size 4 --pieces 2 --max-delay 2000", "1v1"),
     ("--size 4 --rules international", "KvK KvM MvM KKvK KKvM KMvK KMvM MMvK MMvM"),
   )
   with_tool(() => {
@@ -145,7 +146,7 @@ test "--verbose tells of every start, finish, crash and handover once" with scen
     crashes = lines.count(line => line.ends_with(" crashes"))
     handovers = lines.count(line => line.contains(" hands "))
     expect handovers > 1 and handovers == lines.count(line => line.contains(" takes over "))
-    expect plain.stderr.ends_with(", {crashes} crashes, {handovers} handovers\n")
+    expect plain.stderr.ends_with(", {crashes.with_commas()} crashes, {handovers} handovers\n")
   })
 }
 

@@ -12,3 +12,6 @@ for crashes in 1 0; do
   "$PROGRAM" $job --max-delay 1000 --crashes $crashes > found
   cmp expected found
 done
+
+"$PROGRAM" $job --max-delay 1000 --verbose > found 2> events
+cmp expected found
