@@ -359,10 +359,33 @@ test "the first bad name is reported, ahead of either limit" with scenarios {
     ("--tables 1v1,", ""),
     ("--tables ,1v1", ""),
     ("--tables 1v1,,2v1", ""),
+    ("--tables bad --tables 1v1", "bad"),
+    ("--tables 1v1,9v9 --tables 2v1 --max-positions 1", "9v9"),
+    ("--tables 1v1 --tables 9v9 --tables 8v8", "9v9"),
+    ("--tables '' --tables 1v1", ""),
+    ("--tables 1v1 --tables ''", ""),
   )
   with_tool(() => {
     expect_refused(options, ["--tables"])
     expect run_command(options).stderr.contains("\"{name}\"")
+  })
+}
+
+test "a second --tables adds to the first" with scenarios {
+  with_tool(() => {
+    heading = "table\tpositions\twins\tlosses\tdraws\tlongest\n"
+    run = run_command("--pieces 4 --tables 2v2,2v1 --tables 1v1 --tables 2v1 --summary")
+    smaller = "1v1\t306\t84\t34\t188\t7\n2v1\t4896\t2536\t2008\t352\t28\n"
+    expect run.exit_code == 0
+    expect run.stdout == "{heading}{smaller}2v2\t18360\t6459\t582\t11319\t37\n"
+
+    // Any other option keeps its last value.
+    job = "--rules international --size 6 --tables KMvK --size 4 --tables KvK --summary"
+    tables = "KvK\t56\t14\t2\t40\t3\nKMvK\t504\t221\t104\t179\t22\n"
+    expect run_command(job) is CommandResult { exit_code: 0, stdout, .. }
+      and stdout == heading + tables
+
+    expect_refused("--pieces 4 --tables 3v1 --tables 2v2 --max-positions 48041", ["48,042"])
   })
 }
 
