@@ -389,6 +389,27 @@ test "a second --tables adds to the first" with scenarios {
   })
 }
 
+// Each name says whether it begins a new --tables.
+type Lists = List<(Size, Bool)> where 1 <= it.size <= 5
+
+test "however a list is shared among several --tables, the command does just the same" (
+  lists: Lists,
+  is_limited: Bool,
+) with scenarios {
+  names = ["1v1", "2v1", "3v1", "2v2", "1v1", "2v1", "", "9v9", "bad"]
+  job = "--size 4 --pieces 4 --summary --max-positions {if is_limited { 1000 } else { 2000 }}"
+  var apart = "", joined = ""
+  for at, (choice, is_new) in lists {
+    name = names[choice % names.size]
+    apart.add(if at == 0 or is_new { " --tables={name}" } else { ",{name}" })
+    joined.add(if at == 0 { " --tables={name}" } else { ",{name}" })
+  }
+
+  with_tool(() => {
+    expect run_command("{job}{apart}") == run_command("{job}{joined}")
+  })
+}
+
 test "--help lists --tables" with scenarios {
   with_tool(() => {
     expect run_command("--help").stdout.contains("--tables NAMES")
