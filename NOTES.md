@@ -47,8 +47,8 @@ Each holds in both games, `--rules simple` and `--rules international`.
 - Only `--rules`, `--size` and `--pieces` affect what's in the tables, including the choice among equal
   moves. `--tables` chooses which are printed.
 - What a table can reach goes by its pieces alone, even if no position on this board gets there.
-- A space in `--tables` is part of a name, and so makes it a bad one. If `--tables` is given twice,
-  only the last counts, as with the other options.
+- A space in `--tables` is part of a name, and so makes it a bad one.
+- Any option but `--tables` that's given twice keeps its last value.
 - `--max-delay` counts toward no limit.
 - A crash destroys a computer's memory, and spares its disk.
 - A crash doesn't make a computer ask again any sooner, as it saves when it last asked.

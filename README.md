@@ -68,7 +68,8 @@ listing. Five pieces are 1,613,387,095 positions, which is over the default limi
 summary. They're the same lines as without it, in the same order, and a name that's given twice counts
 once. The names have commas between them, and each is spelled as `--summary` prints it for the same
 `--rules` and `--pieces`. Any other name is a bad option, and so is an empty one. The first is
-reported, ahead of either limit.
+reported, ahead of either limit. If `--tables` is given more than once, its lists are joined in the
+order given, just as if they had commas between them.
 
 **The job is the named tables and all that their crownings or captures can reach,** since they can't
 be solved without those. So `--tables KMvK` also solves KvK, KvM and KKvK, but doesn't print them. The

@@ -41,7 +41,7 @@ data Options {
   verbose: Bool,           // tell of each start, crash and handover on standard error
 
   // print only these tables, as in 1v1,2v2 or KvK,KKvK, and solve only what they need
-  tables: cli.AnyText?,
+  tables: List<cli.AnyText>,
 
   // refuse a job that has more positions than this
   max_positions: PositionLimit = 100_000_000,
@@ -57,8 +57,9 @@ fn Options.conditions(self) -> Conditions {
 }
 
 fn Options.tables_to_print(self, whole: Plan) -> List<Table> {
-  names = @tables else return whole.tables
-  whole.tables_named(names.text().split(',').list())
+  if @tables.is_empty() { return whole.tables }
+  names = @tables.map(list => list.text()).join(",")
+  whole.tables_named(names.split(',').list())
 }
 
 // Says why the job is too large to run, if it is.
