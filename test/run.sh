@@ -10,10 +10,14 @@ cmp alone shared
 # 32 squares have room for 992 + 29,760 + 287,680 + 215,760 positions, and there's a heading.
 test "$(wc -l < shared)" -eq 534193
 
-# Output that can't be written is reported.
+# Output of any kind that can't be written is reported, in one line.
 if [ -c /dev/full ]; then
-  code=0
-  "$PROGRAM" > /dev/full 2> err || code=$?
-  test "$code" -eq 1
-  grep -q 'the output is incomplete' err
+  for option in '' --summary --help -h; do
+    code=0
+    "$PROGRAM" $option > /dev/full 2> err || code=$?
+    echo "'$option' exits with $code"
+    test "$code" -eq 1
+    test "$(wc -l < err)" -eq 1
+    grep -q 'the output is incomplete' err
+  done
 fi
