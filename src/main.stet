@@ -104,8 +104,22 @@ fn describe_run(cluster: Cluster) -> Text {
   "{cluster.now.with_noun("tick")}, {messages}, {crashes}, {handovers}"
 }
 
+fn report_lost_output(e: io.Error) -> u8 { io.report(1, "draughts: the output is incomplete: {e}") }
+
+// std/cli would print this without telling us if it was lost.
+fn print_help(lines: [LogLine]) -> u8 {
+  io.with_stdout(write => for line in lines { write("{line}\n") }) catch e {
+    return report_lost_output(e)
+  }
+
+  0
+}
+
 fn main() -> u8 {
-  options = cli.read<Options>("draughts") catch e { return cli.report(e) }
+  options = cli.read<Options>("draughts", prints_help: false) catch e {
+    return if e.reason is :help { print_help(e.help) } else { cli.report(e) }
+  }
+
   whole = Plan(options.size, options.pieces, options.slices, options.rules)
   wanted = options.tables_to_print(whole) catch unknown {
     game = "--rules {options.rules.name} --pieces {options.pieces}"
@@ -137,7 +151,7 @@ fn main() -> u8 {
       listing.write_positions(plan, library, wanted, write)
     }
   }) catch e {
-    return io.report(1, "draughts: the output is incomplete: {e}")
+    return report_lost_output(e)
   }
 
   io.print_error(describe_run(cluster))
