@@ -1,10 +1,7 @@
 # Notes
 
 ## Open questions about the spec
-- **Should `--tables` solve a table that isn't named, if a named one leads to it?** The ticket says
-  that the computers skip the other tables, but KKvK can't be solved without KvK (rules 1 and 5). So a
-  job works on the named tables and all that their crownings or captures can reach, and skips the
-  rest. Those extra tables count toward both limits and show in `-v`, but aren't printed.
+None.
 
 ## Rules that must always hold
 Each holds in both games, `--rules simple` and `--rules international`.
@@ -26,6 +23,8 @@ Each holds in both games, `--rules simple` and `--rules international`.
    difference to its tables. README.md gives both limits, which count just the tables that the job
    works on.
 9. **A named table's lines are the same, to the byte, as without `--tables`,** whatever the faults.
+10. **A job is the named tables and all that they can reach,** by crownings or captures. Those all
+    count toward both limits and show in `-v`, but only the named ones are printed.
 
 ## Other rules
 - The simple game has one kind of piece, which steps one square along any diagonal and jumps an
