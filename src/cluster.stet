@@ -54,6 +54,9 @@ pub type Cluster {
   pub readonly now: Tick = 0,
   pub readonly crash_count: Int = 0,
   pub readonly ledger: ProofOnly<Ledger>,
+
+  // It stands in for a disk whose contents are in memory for a turn.
+  blank_disk: Solver,
 }
   claim identical(@ledger.history.plan, @job.plan)
     and @ledger.nodes == @job.nodes
@@ -74,6 +77,7 @@ pub fn Cluster.new(take plan: Plan, conditions: Conditions) -> Cluster {
     rng: random.stream(seed, 1),
     machines: List.filled_by(nodes, me => Machine { disk: Solver(plan, me, nodes) }),
     ledger: proof_only(Ledger.first(plan, nodes)),
+    blank_disk: Solver(plan.narrowed_to([]), 0, nodes),
     job: Job { pace: Pace(plan, nodes, links.max_delay), plan, nodes },
     network: Network(links, random.stream(seed, 0)),
   }
@@ -145,15 +149,18 @@ fn Cluster.take_turn(
   proved require all_fit(inbox, @ledger)
   claim @ledger.comes_from(old @ledger, id) and @machines.size == old @machines.size
 
+  // A turn that's undone leaves no trace, so it needn't be played.
+  if is_crashing and strikes(50, edit @rng) { return }
+
+  // This one is sure to be saved, so the disk's contents are moved, as a copy would double them.
   edit machine = @machines[id]
-  var node = Node.load(machine.disk)
+  var node = Node.load(replace(edit machine.disk, @blank_disk))
   node.catch_up(@ledger)
   receive_all(edit node, inbox)
   is_beat = node.solver.timetable.is_beat(@now)
   if is_beat { node.work(@job) }
   if is_asked_to_hand_over { hand_over_any(edit node, @job.nodes, edit @rng) }
   if is_beat { node.speak_up(@job, @now) }
-  if is_crashing and strikes(50, edit @rng) { return }
 
   var mail = node.save_and_send(edit machine.disk)
   machine.last_saved = @now

@@ -52,7 +52,7 @@ pub type Node { pub readonly solver: Solver, pub readonly mail: List<Envelope> =
   claim every method { @solver.me == old @solver.me }
 
 // Each turn starts from what was last saved, whether or not there has been a crash since.
-pub fn Node.load(disk: Solver) -> Node { Node { solver: disk } }
+pub fn Node.load(take disk: Solver) -> Node { Node { solver: disk } }
 
 // Like Solver.catch_up, this does nothing at run time.
 pub fn Node.catch_up(edit self, ledger: ProofOnly<Ledger>) {

@@ -178,6 +178,9 @@ pub fn Slice.acknowledge(edit self, batch: BatchId) {
   claim @has_only_dropped(batch, old self)
 
   if @outbox.find_where(queued => queued.id == batch) is some(at) { _ = @outbox.swap_remove(at) }
+
+  // A long queue would otherwise keep its room until the next round, as would every other slice's.
+  if @outbox.is_empty() { @outbox = [] }
 }
 
 // That batch has left the queue, and nothing else has changed.

@@ -22,14 +22,13 @@ pub data Parcel { slice: Slice, notice: Notice }
 
 // What this computer has of a slice. A finished one is in the library instead. One that's leaving
 // is not worked on here, and is kept only until it's known to have arrived.
-pub type Holding = nothing | unstarted | working(Frozen<Slice>) | leaving(Frozen<Parcel>)
+pub type Holding = nothing | unstarted | working(Slice) | leaving(Frozen<Parcel>)
 
-// Every turn starts with a copy, so the large parts are shared with the disk until they change.
 pub type Solver {
   pub readonly me: NodeId,
   pub readonly holdings: List<Holding>,
-  pub readonly bulletin: Frozen<Bulletin>,
-  pub readonly library: Frozen<Library>,
+  pub readonly bulletin: Frozen<Bulletin>,  // shared with the gossip that's on its way
+  pub readonly library: Library,
   pub readonly timetable: Timetable,
 
   // How everything stood when this computer last had a turn.
@@ -96,7 +95,7 @@ pub fn Solver.new(plan: Plan, me: NodeId, nodes: NodeCount) -> Solver {
     me,
     holdings,
     bulletin: Frozen.of(bulletin),
-    library: Frozen.of(Library(plan)),
+    library: Library(plan),
     timetable: Timetable(),
     ledger: proof_only(Ledger.first(plan, nodes)),
   }
@@ -120,7 +119,7 @@ pub fn Solver.count(edit self, batch: Batch) -> Bool {
 
   if edit @holdings[batch.id.to] is :working(slice) {
     spec before = slice
-    slice.edit_value(held => held.count(batch.findings.value))
+    slice.count(batch.findings.value)
     proof history.counting(@ledger.history, before, slice, batch)
     @ledger = proof_only(@ledger.with_holding(batch.id.to, @holdings[batch.id.to]))
     return true
@@ -139,7 +138,7 @@ pub fn Solver.acknowledge(edit self, batch: BatchId) {
 
   if edit @holdings[batch.from] is :working(slice) {
     spec before = slice
-    slice.edit_value(held => held.acknowledge(batch))
+    slice.acknowledge(batch)
     proof history.acknowledging(@ledger.history, before, slice, batch)
     @ledger = proof_only(@ledger.with_holding(batch.from, @holdings[batch.from]))
   }
@@ -187,7 +186,7 @@ pub fn Solver.adopt(edit self, parcel: Parcel) {
 
   // A repeat has old counts, and the slice may have moved on since.
   if @has_arrived(parcel) { return }
-  @holdings[parcel.slice.id] = :working(Frozen.of(parcel.slice))
+  @holdings[parcel.slice.id] = :working(parcel.slice)
   @bulletin.edit_value(bulletin => bulletin.post(parcel.slice.id, parcel.notice))
   @ledger = proof_only(@ledger.with_arrival(parcel))
 }
@@ -211,7 +210,7 @@ pub fn Solver.slices_free_to_go(self) -> List<SliceId> {
 pub fn Solver.shelve(edit self, slice: SliceId, page: Page) {
   proved require @ledger.history.has_page(slice, page)
 
-  @library.edit_value(library => library.add(slice, page))
+  @library.add(slice, page)
 }
 
 pub fn Solver.take_beat(edit self, pace: Pace, unanswered: [Request], now: Tick) -> List<Request> {
@@ -293,7 +292,7 @@ fn Solver.start(edit self, plan: Plan, id: SliceId) {
 
   slice = Slice.start(plan, id, @library)
   proof history.starting(@ledger.history, slice)
-  @holdings[id] = :working(Frozen.of(slice))
+  @holdings[id] = :working(slice)
   @ledger = proof_only(@ledger.with_holding(id, @holdings[id]))
 }
 
@@ -367,7 +366,7 @@ fn Solver.begin_round_after(edit self, plan: Plan, id: SliceId, round: Plies) ->
   :working(slice) = edit @holdings[id] else return 0
   if slice.report()?.round != round { return 0 }
   spec before = slice
-  slice.edit_value(held => held.begin_next_round(plan))
+  slice.begin_next_round(plan)
   queued = slice.outbox.size
   proof history.going_on(@ledger.history, before, slice)
   @ledger = proof_only(@ledger.with_holding(id, @holdings[id]))
@@ -382,8 +381,7 @@ fn Solver.declare_draws(edit self, plan: Plan, id: SliceId, round: Plies, report
   :working(slice) = @holdings[id] else return
   if slice.report()?.round != round { return }
   proof history.finishing(@ledger.history, slice)
-  page = slice.declare_draws(plan, reports)
-  @library.edit_value(library => library.add(id, page))
+  @library.add(id, slice.declare_draws(plan, reports))
   notice = Notice { ..@bulletin.notices[id], is_finished: true }
   @bulletin.edit_value(bulletin => bulletin.post(id, notice))
   @holdings[id] = :nothing

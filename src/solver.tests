@@ -40,7 +40,7 @@ test "a slice moves with its half-completed counts, and its new owner finishes i
 
   :working(before) = copy giver.holdings[0] else panic("the slice isn't in work")
   taker.adopt(parcel_from(edit giver, 1))
-  expect taker.holdings[0] == :working(Frozen.of(before.packed()))
+  expect taker.holdings[0] == :working(before.packed())
   expect taker.holdings[0] is :working(after) and after.cells == before.cells
 
   // The giver does no more, and keeps its copy until it hears that the slice has arrived.
@@ -66,7 +66,7 @@ test "a repeated parcel is refused, wherever the slice has gone since" {
 
   // It comes back before the first computer has heard that it arrived.
   first.adopt(parcel_from(edit second, 0))
-  expect worked_on is :working(slice) and first.holdings[0] == :working(Frozen.of(slice.packed()))
+  expect worked_on is :working(slice) and first.holdings[0] == :working(slice.packed())
   second.hear(first.bulletin)
   second.adopt(outward)
   expect second.holdings[0] is :nothing

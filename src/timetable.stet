@@ -33,9 +33,9 @@ pub fn Pace.new(plan: Plan, nodes: NodeCount, max_delay: Tick) -> Pace {
 pub type Request = findings(SliceId, Plies) | parcel(SliceId) | page(SliceId)
 
 // This is saved, or every crash would put another copy of each request on the network.
-pub type Timetable { next_beat: Tick, last_asked: Frozen<Map<Request, Tick>> }
+pub type Timetable { next_beat: Tick, last_asked: Map<Request, Tick> }
 
-pub fn Timetable.new() -> Timetable { Timetable { next_beat: 0, last_asked: Frozen.of(Map()) } }
+pub fn Timetable.new() -> Timetable { Timetable { next_beat: 0, last_asked: Map() } }
 
 // A computer that was off for a beat takes it late.
 pub fn Timetable.is_beat(self, now: Tick) -> Bool { now >= @next_beat }
@@ -49,7 +49,7 @@ pub fn Timetable.take_beat(
 ) -> List<Request> {
   var due = List<Request>(), last_asked = Map<Request, Tick>()
   for request in unanswered {
-    if @last_asked.value.get(request) is some(then) and now - then < pace.patience {
+    if @last_asked.get(request) is some(then) and now - then < pace.patience {
       last_asked[request] = then
     } else {
       last_asked[request] = now
@@ -57,7 +57,7 @@ pub fn Timetable.take_beat(
     }
   }
 
-  @last_asked = Frozen.of(last_asked)
+  @last_asked = last_asked
   @next_beat = (now / pace.beat + 1) * pace.beat
   due
 }
