@@ -1,5 +1,5 @@
-// A slice's cells, which take most of a job's memory and are copied whenever they change after a
-// save. Only flying kings have more than 32 steps, so only a slice with those makes room for more.
+// A slice's cells, which take most of a job's memory. Only flying kings have more than 32 steps, so
+// only a slice with those makes room for more.
 import ./cell { Cell }
 import ./outcome { Outcome }
 import ./step_set { Steps }
@@ -57,6 +57,14 @@ pub fn Cells.push(edit self, cell: Cell) {
   }
 
   @outcomes.push(cell.outcome)
+}
+
+pub fn Cells.shrink_to_fit(edit self) {
+  @outcomes.shrink_to_fit()
+  match edit @unresolved {
+    :narrow(sets) => sets.shrink_to_fit()
+    :wide(sets) => sets.shrink_to_fit()
+  }
 }
 
 pub fn Cells.update(edit self, at: Size, cell: Cell) {

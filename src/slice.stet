@@ -74,6 +74,8 @@ pub fn Slice.start(plan: Plan, id: SliceId, library: Library) -> Slice {
     crownings.append(crowning_findings(plan, library, position, offset))
   }
 
+  cells.shrink_to_fit()
+  crownings.shrink_to_fit()
   var slice = Slice { id, cells: Frozen.of(cells), crownings: Frozen.of(crownings) }
   slice.announce(plan)
   slice
