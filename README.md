@@ -37,8 +37,8 @@ its lines:
 White is to move. In the simple game both sides move alike, so for Black to move, swap the colors.
 `plies` counts both players' moves to the end of the game, through any crowning: the winner takes the
 shortest way and the loser the longest. A count of the run's messages and faults goes to standard
-error. The exit code is 2 for a bad option or a job that's too large, 1 if the output couldn't be
-written, and 141 if its reader stopped early, as `head` does.
+error. The exit code is 2 for a bad option or a job that's too large, 1 if the output or the help
+couldn't be written, and 141 if its reader stopped early, as `head` does.
 
 ### The international tables
 
@@ -59,7 +59,7 @@ Each mix of kings and men is a table, with either side to move. `--summary` and 
 for each king and an M for each man, as in `KKMvK`.
 
 Four pieces on 10 by 10 are 42,786,345 positions in 23 tables. With the default options, that was
-measured at 75 seconds and 0.53 GB for `--summary`, and two minutes and the same memory for the whole
+measured at 70 seconds and 0.49 GB for `--summary`, and 90 seconds and the same memory for the whole
 listing. Five pieces are 1,613,387,095 positions, which is over the default limit.
 
 ### Choosing tables
@@ -77,9 +77,8 @@ computers skip the rest, however large `--pieces` is, and both limits count just
 
     tmp/main --rules international --size 10 --pieces 5 --tables KvK,KKvK,KKKvK,KKKKvK
 
-That job has 23,150,050 positions. It was measured at 80 to 100 seconds and 1.3 GB for `--summary`,
-and 140 seconds and the same memory for the listing, which is 0.8 GB long. Three kings against one,
-`--tables KKKvK`, take 4 seconds and 0.08 GB.
+That job has 23,150,050 positions. It was measured at 70 seconds and 1.1 GB for `--summary`, and two
+minutes and the same memory for the listing, which is 0.8 GB long.
 
 ### Limits
 
@@ -89,17 +88,58 @@ positions.
 
 - **Positions: `--max-positions`, which is 100,000,000 by default.** A job's positions are the total
   of the `positions` column of `--summary`, with those of any tables that are solved but not printed.
-  Each takes about 15 bytes, or about 55 in a job that's mostly one table of flying kings. In the
-  simple game, five pieces take about 10 seconds on 8 by 8 (6.6 million positions), and two to four
-  minutes and 1 GB on 10 by 10 (67 million). Six on 10 by 10 need `--max-positions 1052130450`, and
-  about 16 GB.
+  Six pieces of the simple game on 10 by 10 need `--max-positions 1052130450`, and by the figures below,
+  up to 21 GB.
 - **Slices to keep track of: 1,000,000.** Every computer keeps track of every slice, so this is
-  `--nodes` times `--slices` times the number of the job's tables. The default job is at the limit
-  with `--nodes 8 --slices 62500`, and then takes about 45 seconds and 0.5 GB. The international game
-  has more tables, so it gets there with `--nodes 8 --slices 13888`, and takes three minutes and 0.4 GB.
+  `--nodes` times `--slices` times the number of the job's tables.
 
-The messages on the network take memory too, which grows with `--max-delay` and has no limit. A run
-gets very slow if nearly everything fails.
+### Will a job fit?
+
+Add `--max-positions 1` to a job, and it tells you its positions without running. Then allow 0.02 GB,
+and add:
+
+| For each | Bytes |
+|-|-|
+| position | 20, or 50 in an international job with `--tables` |
+| position, if the job has more slices or a longer delay than the defaults, or `-v` | 15 more |
+| slice to keep track of | 500 |
+
+The network holds a repeat for a long time, so allow up to three times the total as `--repeats` nears
+99. These figures come from measuring, and the jobs below were all within them. Each has `--summary`,
+and they ran up to four at once on four cores.
+
+| Job | Positions | Time | GB |
+|-|-:|-:|-:|
+| `--size 8 --pieces 5` | 6.6 million | 8 s | 0.06 |
+| with `--slices 10000` | | 80 s | 0.22 |
+| with `--max-delay 65535` | | 17 s | 0.09 |
+| `--size 10 --pieces 5` | 67 million | 90 s | 0.7 |
+| `--rules international --size 10 --pieces 5 --tables KKKvK` | 2 million | 3 s | 0.07 |
+| with `--slices 10000` | | 10 s | 0.13 |
+| with `--nodes 100 --slices 3333` | | 60 s | 0.5 |
+| `--rules international --size 10 --pieces 5 --tables KKKKvK` | 23 million | 70 s | 1.1 |
+| with `--slices 1000` | | 2 min | 1.1 |
+| with `--slices 10000` | | 9 min | 1.1 |
+| with `--slices 62500` | | 11 min | 1.4 |
+| with `--max-delay 65535` | | 70 s | 1.4 |
+| `--rules international --size 9 --pieces 6 --tables KKKKKvK` | 62 million | 200 s | 2.9 |
+
+### What makes a job slow
+
+Nothing is printed until the end, unless there's `-v`.
+
+- **Many slices to keep track of.** A job at that limit takes a minute or more, even if it's tiny. The
+  default job takes 45 seconds with `--nodes 8 --slices 62500`, and **14 minutes with `--nodes
+  62500`.** Many tables add to it. `--rules international --size 4 --pieces 8` takes a second, but
+  nearly four minutes with `--slices 1000`. `--rules international --size 6 --pieces 5` takes 10
+  seconds, 30 with `--nodes 20 --slices 100`, and 200 with `--nodes 100 --slices 100`.
+- **A long delay with many computers.** A delay adds ticks in which little happens, so those eight
+  pieces take only 3 seconds with `--max-delay 1000`. But each computer's faults are drawn in every
+  tick. With `--max-delay 65535`, the default job takes 2 seconds with `--slices 1000`, 7 with `--nodes
+  100`, and five minutes with `--nodes 1000`, all in 0.02 GB. Far more computers would take hours.
+- **Many losses or crashes,** above all on a slow network, where a large job waits two journeys to ask
+  again. `--size 8 --pieces 5 --max-delay 65535 --crashes 40` takes nearly four minutes. A run gets
+  very slow if nearly everything fails.
 
 ## How the computers work
 
@@ -111,7 +151,8 @@ heard about every slice.
   once it has all the tables that the crownings or captures can reach.
 - **Findings.** In round n, a slice takes its positions that are decided in n plies, and tells the
   positions one step before them. Each of those keeps a bit for every unresolved move, so a repeated
-  finding changes nothing. Findings are sent until they're acknowledged.
+  finding changes nothing. Findings are sent until they're acknowledged. A computer whose queues are
+  long lets its other slices begin the round later, so that many slices don't fill the memory.
 - **Crownings.** A crowning leads to a finished table, so a slice looks its crownings up when it
   starts. One that leaves the opponent n plies from the end is held until round n, and then counted
   like any other finding. So it's weighed fairly against the steps that don't crown.
@@ -122,12 +163,14 @@ heard about every slice.
   the bulletin shows that it arrived. Handovers are numbered, so an old copy is refused. A slice
   changes hands at most once in each of its rounds, so the findings that are sent to it catch up.
 - **Crashes.** A computer saves before it sends anything, and restarts from what it saved.
+- **Pace.** A computer works, asks and gossips on a beat, and in between it only answers. The beat is
+  one tick by default, and grows with `--max-delay`, so that a slow network doesn't fill up.
 
 | In src/ | What it has |
 |-|-|
 | board, step_set, outcome | The games, and what a position is worth |
 | material, numbering, plan | The tables, and the numbering of their positions |
-| cell, cells, slice, rounds, library, bulletin | The parts of a computer's saved state |
+| cell, cells, slice, rounds, library, bulletin, timetable | The parts of a computer's saved state |
 | solver, node | The rules that each computer follows, and its messages |
 | network, cluster | The simulation |
 | listing, events, main | The command |
@@ -179,14 +222,15 @@ slices and rounds, and whichever losses, repeats, delays, crashes and handovers 
 - **A job that's over a limit does no work.** Its computers are never made. The check of the limits
   refuses no other job. Counting the job's positions is only tested.
 - A `--tables` list is refused just if it has a name that's no table's, and otherwise selects just the
-  tables that it names. Splitting the list, spelling a table's name and printing the selection are
-  only tested.
+  tables that it names. Joining and splitting the lists, spelling a table's name and printing the
+  selection are only tested.
 - With `--tables`, the job keeps the named tables and all that they can reach, and no other.
 
 **Where the proofs stop.**
 - They're about this simulation, in which a save is whole or doesn't happen, a disk survives a crash,
   and a message isn't forged or damaged.
-- They say that nothing bad happens, so they'd also hold of a run that stalled or panicked.
+- They say that nothing bad happens, so they'd also hold of a run that stalled or panicked. They say
+  nothing of time or memory.
 - They take a position's moves, its crownings, the positions one step before it, and its number from
   code that's only tested. The same goes for the list of tables that `--rules` and `--pieces` give.
 - What a table "can reach" is proved to include every table whose pieces can result from crownings
@@ -213,14 +257,19 @@ slices and rounds, and whichever losses, repeats, delays, crashes and handovers 
 - That slices do leave in the middle of a round, with half-completed counts and queued findings.
 - That `--tables` gives the same lines as the whole job, in the same order, under faults, and that the
   computers start and the limits count only the tables that are needed.
-- A refusal's line and exit code.
+- A refusal's line and exit code, and those for output that can't be written.
 - That larger jobs pass the check. The scripts in test/ solve four pieces of the simple game on 8 by
   8 and on 10 by 10, where games last up to 61 plies. slow/four_pieces.sh solves four of the
   international game on 10 by 10, and slow/four_kings.sh four kings against one. Those two are run by
   hand.
 - That each option and each kind of fault takes effect, and that a tiny job of the simple game stays
   quick with 65,535 slices, with 10,000 computers and no losses or crashes, or with the longest delay.
-  Those are tried one at a time. Together, they can take minutes and gigabytes.
+  Those are tried one at a time. Together, they can take minutes or hours.
+- In both games, that the queued findings grow only with the positions and the slices to keep track
+  of, that no delay fills the network, and that waiting copies nothing. Those tests count batches,
+  messages and allocations in small jobs. test/many_tables.sh times 210 international tables on a slow
+  network. slow/memory.sh measures the memory of larger jobs, and slow/many_computers.sh the time of
+  20 computers. Those two are run by hand.
 - That handovers don't hold a job up. With no losses or crashes, a small job's ticks stay within a
   fixed multiple of the delay, however often computers are asked to hand slices over. This is tested
   with the simple game.
