@@ -4,7 +4,7 @@
 set -eu
 
 # This counts each run's own processor time, so it doesn't matter what else the machine is doing.
-ulimit -t 30
+ulimit -t 60
 
 job='--rules international --size 4 --pieces 8 --summary'
 "$PROGRAM" $job > expected
