@@ -4,8 +4,9 @@ Simulated club computers solve small draughts endgames backward from finished po
 exchange findings, hand half-solved slices to each other, and recover from crashes and from lost,
 late and repeated messages. The command prints each position's result and a best move.
 
-It knows two games. In both, the capture that takes most pieces is compulsory, and a player who can't
-move has lost. NOTES.md has the finer points.
+It knows two games. In both, the capture that takes most pieces is compulsory, with a king counting
+the same as a man, and a player who can't move has lost. A draw means that neither side can force a
+win. NOTES.md has the finer points.
 
 - **`--rules simple`,** the default. Every piece steps one square along any diagonal, and captures by
   jumping.
@@ -69,7 +70,7 @@ summary. They're the same lines as without it, in the same order, and a name tha
 once. The names have commas between them, and each is spelled as `--summary` prints it for the same
 `--rules` and `--pieces`. Any other name is a bad option, and so is an empty one. The first is
 reported, ahead of either limit. If `--tables` is given more than once, its lists are joined in the
-order given, just as if they had commas between them.
+order given, just as if they had commas between them. Any other option keeps its last value.
 
 **The job is the named tables and all that their crownings or captures can reach,** since they can't
 be solved without those. So `--tables KMvK` also solves KvK, KvM and KKvK, but doesn't print them. The
@@ -152,7 +153,8 @@ heard about every slice.
 - **Findings.** In round n, a slice takes its positions that are decided in n plies, and tells the
   positions one step before them. Each of those keeps a bit for every unresolved move, so a repeated
   finding changes nothing. Findings are sent until they're acknowledged. A computer whose queues are
-  long lets its other slices begin the round later, so that many slices don't fill the memory.
+  long lets its other slices begin the round later, so that many slices don't fill the memory. They
+  go on counting findings meanwhile.
 - **Crownings.** A crowning leads to a finished table, so a slice looks its crownings up when it
   starts. One that leaves the opponent n plies from the end is held until round n, and then counted
   like any other finding. So it's weighed fairly against the steps that don't crown.
@@ -163,8 +165,9 @@ heard about every slice.
   the bulletin shows that it arrived. Handovers are numbered, so an old copy is refused. A slice
   changes hands at most once in each of its rounds, so the findings that are sent to it catch up.
 - **Crashes.** A computer saves before it sends anything, and restarts from what it saved.
-- **Pace.** A computer works, asks and gossips on a beat, and in between it only answers. The beat is
-  one tick by default, and grows with `--max-delay`, so that a slow network doesn't fill up.
+- **Pace.** A computer works, asks and gossips on a beat, and can answer, crash or hand a slice over
+  in any tick. The beat is one tick by default. It grows with `--max-delay`, and the more so the larger
+  the job, so that a slow network doesn't fill up.
 
 | In src/ | What it has |
 |-|-|
