@@ -4,7 +4,7 @@ import random
 import ./bulletin { Bulletin, NodeCount, NodeId }
 import ./ledger { Ledger }
 import ./network { Links, Network, Percent, strikes }
-import ./node { Envelope, Job, Node, all_fit, mail_still_fits }
+import ./node { Envelope, Job, all_fit, mail_still_fits }
 import ./plan { Plan }
 import ./solver { Solver, others_still_fit }
 import ./timetable { Pace, Tick }
@@ -23,7 +23,13 @@ const max_downtime = 20
 pub type Power = on | off_until(Tick)
 
 // Between its turns, a computer has nothing in memory that isn't on its disk.
-pub data Machine { disk: Solver, last_saved: Tick = 0, power: Power = :off_until(0) }
+pub data Machine {
+  disk: Solver,
+  power: Power = :off_until(0),
+
+  // Only -v needs this, so that it can skip a disk that hasn't changed.
+  last_saved: Tick = 0,
+}
 
 spec fn Machine.fits(self, ledger: Ledger, id: NodeId) -> Bool {
   @disk.me == id and @disk.fits(ledger)
@@ -54,9 +60,6 @@ pub type Cluster {
   pub readonly now: Tick = 0,
   pub readonly crash_count: Int = 0,
   pub readonly ledger: ProofOnly<Ledger>,
-
-  // It stands in for a disk whose contents are in memory for a turn.
-  blank_disk: Solver,
 }
   claim identical(@ledger.history.plan, @job.plan)
     and @ledger.nodes == @job.nodes
@@ -77,7 +80,6 @@ pub fn Cluster.new(take plan: Plan, conditions: Conditions) -> Cluster {
     rng: random.stream(seed, 1),
     machines: List.filled_by(nodes, me => Machine { disk: Solver(plan, me, nodes) }),
     ledger: proof_only(Ledger.first(plan, nodes)),
-    blank_disk: Solver(plan.narrowed_to([]), 0, nodes),
     job: Job { pace: Pace(plan, nodes, links.max_delay), plan, nodes },
     network: Network(links, random.stream(seed, 0)),
   }
@@ -96,7 +98,7 @@ pub fn Cluster.tick(edit self) {
 
     spec before = @ledger
     match @machines[id].power {
-      :on => @run(id, arrivals.swap_remove(id) else [])
+      :on => @tick_machine(id, arrivals.swap_remove(id) else [])
       :off_until(restart) => if @now >= restart { @machines[id].power = :on }
     }
 
@@ -118,17 +120,22 @@ fn by_recipient(
   piles
 }
 
-// Either fault can strike in any tick, but a computer takes a turn only if it has something to do.
-fn Cluster.run(edit self, id: NodeId, inbox: [Envelope]) {
+// One tick of a computer that's on. Either fault can strike, whether or not it takes a turn.
+fn Cluster.tick_machine(edit self, id: NodeId, inbox: [Envelope]) {
   proved require all_fit(inbox, @ledger)
   claim @ledger.comes_from(old @ledger, id) and @machines.size == old @machines.size
 
   is_asked_to_hand_over = strikes(@conditions.handovers, edit @rng)
   is_crashing = strikes(@conditions.crashes, edit @rng)
-  disk = @machines[id].disk
-  has_work = disk.timetable.is_beat(@now) or not inbox.is_empty()
-  if has_work or (is_asked_to_hand_over and not disk.slices_free_to_go().is_empty()) {
-    @take_turn(id, inbox, is_asked_to_hand_over, is_crashing)
+  if node.needs_turn(@machines[id].disk, @now, inbox, is_asked_to_hand_over) {
+    // Half of the crashes strike before the save. That would undo the whole turn, so it isn't
+    // played. The others strike after the save, partway through sending.
+    is_undone = is_crashing and strikes(50, edit @rng)
+    if not is_undone {
+      var mail = @play_turn(id, inbox, is_asked_to_hand_over)
+      if is_crashing { mail.truncate(@rng.between(0, mail.size)) }
+      for envelope in take mail { @network.send(envelope, @now) }
+    }
   }
 
   if is_crashing {
@@ -137,65 +144,27 @@ fn Cluster.run(edit self, id: NodeId, inbox: [Envelope]) {
   }
 }
 
-// Half of the crashes strike before the save, and undo all that the computer has heard and done in
-// this tick. The others strike after it, partway through sending.
-fn Cluster.take_turn(
+// Has the computer take its turn, and records that in the ledger. Returns what it has to send.
+fn Cluster.play_turn(
   edit self,
   id: NodeId,
   inbox: [Envelope],
   is_asked_to_hand_over: Bool,
-  is_crashing: Bool,
-) {
+) -> List<Envelope> {
   proved require all_fit(inbox, @ledger)
   claim @ledger.comes_from(old @ledger, id) and @machines.size == old @machines.size
+  claim all_fit(result, @ledger)
 
-  // A turn that's undone leaves no trace, so it needn't be played.
-  if is_crashing and strikes(50, edit @rng) { return }
-
-  // This one is sure to be saved, so the disk's contents are moved, as a copy would double them.
   edit machine = @machines[id]
-  var node = Node.load(replace(edit machine.disk, @blank_disk))
-  node.catch_up(@ledger)
-  receive_all(edit node, inbox)
-  is_beat = node.solver.timetable.is_beat(@now)
-  if is_beat { node.work(@job) }
-  if is_asked_to_hand_over { hand_over_any(edit node, @job.nodes, edit @rng) }
-  if is_beat { node.speak_up(@job, @now) }
-
-  var mail = node.save_and_send(edit machine.disk)
+  machine.disk.catch_up(@ledger)
+  mail = node.take_turn(edit machine.disk, @job, @now, inbox, is_asked_to_hand_over, edit @rng)
   machine.last_saved = @now
-
-  // The turn counts only now that it's saved. A crash before this leaves the ledger as it was.
   @ledger = machine.disk.ledger
   prove every _, envelopes in @network.in_flight { all_fit(envelopes, @ledger) } by {
     mail_still_fits(envelopes, old @ledger, @ledger, id)
   }
 
-  if is_crashing { mail.truncate(@rng.between(0, mail.size)) }
-  for envelope in take mail { @network.send(envelope, @now) }
-}
-
-fn receive_all(edit node: Node, inbox: [Envelope]) {
-  proved require all_fit(inbox, node.solver.ledger)
-  claim node.solver.me == old node.solver.me
-    and node.solver.ledger.comes_from(old node.solver.ledger, node.solver.me)
-
-  for envelope in inbox {
-    proof mail_still_fits(inbox, old node.solver.ledger, node.solver.ledger, node.solver.me)
-    node.receive(envelope)
-  }
-}
-
-// The club wants some of its computer back, and picks a slice that's free to go and another club to
-// take it.
-fn hand_over_any(edit node: Node, nodes: NodeCount, edit rng: random.Rng) {
-  proved require nodes == node.solver.ledger.nodes
-  claim node.solver.me == old node.solver.me
-    and node.solver.ledger.comes_from(old node.solver.ledger, node.solver.me)
-
-  if nodes == 1 { return }
-  slice = rng.choice(node.solver.slices_free_to_go()) else return
-  node.hand_over(slice, (node.solver.me + rng.between(1, nodes - 1)) % nodes)
+  mail
 }
 
 // How many times a slice has changed hands, as far as any computer has saved.

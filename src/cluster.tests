@@ -159,28 +159,6 @@ fn best_of(truth: Truth, successors: [Position]) -> Outcome {
   judge(successors.map(next => truth.outcomes.get(next) else :loss(0))).outcome
 }
 
-test "a computer hands over one of the slices that are free to go, and nothing if none is" {
-  plan = Plan(4, 2, 6)
-  var mine = Solver(plan, 0, 2), theirs = Solver(plan, 1, 2)
-  mine.work(plan)
-  theirs.work(plan)
-
-  // Slices 0, 2 and 4 began here, and the others have just arrived.
-  for id in [1, 3, 5] {
-    theirs.hand_over(id, 0)
-    :leaving(parcel) = theirs.holdings[id] else panic("the slice isn't leaving")
-    mine.adopt(parcel)
-  }
-
-  var node = Node.load(mine), rng = random.new(each(0..10))
-  for asked in 1..=5 {
-    hand_over_any(edit node, 2, edit rng)
-    expect node.solver.holdings.count(holding => holding is :leaving(_)) == min(asked, 3)
-  }
-
-  expect [1, 3, 5].all(id => node.solver.holdings[id] is :working(_))
-}
-
 test "a crash can strike before the save, before the sending, or after both" {
   var seen = Set<(Bool, Bool)>()
   for seed in 0..100 {

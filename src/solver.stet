@@ -54,6 +54,11 @@ pub spec fn Solver.fits(self, ledger: Ledger) -> Bool {
     }
 }
 
+// It's the same computer, and nobody else has acted in between.
+pub spec fn Solver.comes_from(self, earlier: Solver) -> Bool {
+  @me == earlier.me and @ledger.comes_from(earlier.ledger, @me)
+}
+
 // One computer's turn leaves what every other computer has as true as it was.
 pub proof fn others_still_fit(other: Solver, earlier: Ledger, later: Ledger, actor: NodeId) {
   require earlier.is_sound(), later.is_sound(), later.comes_from(earlier, actor)
