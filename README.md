@@ -262,16 +262,16 @@ slices and rounds, and whichever losses, repeats, delays, crashes and handovers 
   computers start and the limits count only the tables that are needed.
 - A refusal's line and exit code, and those for output that can't be written.
 - That larger jobs pass the check. The scripts in test/ solve four pieces of the simple game on 8 by
-  8 and on 10 by 10, where games last up to 61 plies. slow/four_pieces.sh solves four of the
-  international game on 10 by 10, and slow/four_kings.sh four kings against one. Those two are run by
+  8 and on 10 by 10, where games last up to 61 plies. slow/answers.sh solves four of the
+  international game on 10 by 10, and slow/chosen_tables.sh four kings against one. Those two are run by
   hand.
 - That each option and each kind of fault takes effect, and that a tiny job of the simple game stays
   quick with 65,535 slices, with 10,000 computers and no losses or crashes, or with the longest delay.
   Those are tried one at a time. Together, they can take minutes or hours.
 - In both games, that the queued findings grow only with the positions and the slices to keep track
   of, that no delay fills the network, and that waiting copies nothing. Those tests count batches,
-  messages and allocations in small jobs. test/many_tables.sh times 210 international tables on a slow
-  network. slow/memory.sh measures the memory of larger jobs, and slow/many_computers.sh the time of
+  messages and allocations in small jobs. test/slow_network.sh times 210 international tables on a slow
+  network. slow/memory.sh measures the memory of larger jobs, and slow/many_slices.sh the time of
   20 computers. Those two are run by hand.
 - That handovers don't hold a job up. With no losses or crashes, a small job's ticks stay within a
   fixed multiple of the delay, however often computers are asked to hand slices over. This is tested

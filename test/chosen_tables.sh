@@ -1,48 +1,27 @@
 #!/bin/sh
-# The owner's cases for --tables. Those that are refused are in src/main.tests.
-set -eu
+# --tables prints just the named tables. The lists that it refuses are in src/main.tests.
+. "$(dirname "$0")/helpers.sh"
 
 # Working on the tables that aren't needed would take far longer than this.
-ulimit -t 40
+limit=40
 
-# The expected output comes on standard input.
-try() {
-  echo "trying $*"
-  "$PROGRAM" "$@" > output
-  tr '\t' ' ' < output > found
-  diff - found
-}
+# MMvM needs eight other tables, which aren't printed. It's the last of those with three pieces.
+game='--rules international --size 10'
+within $limit "$PROGRAM" $game > whole
+{ head -n 1 whole; tail -n 85580 whole; } |
+  within $limit try $game --pieces 8 --tables MMvM --nodes 7 --slices 20 $heavy_faults
 
-# This table needs eight others, which aren't printed. It's the last of those with three pieces.
-"$PROGRAM" --rules international --size 10 > whole
-{ head -n 1 whole; tail -n 85580 whole; } > expected
-"$PROGRAM" --rules international --size 10 --pieces 8 --tables MMvM --nodes 7 --slices 20 \
-  --loss 30 --repeats 50 --crashes 5 --handovers 30 > chosen
-cmp expected chosen
+summary_of international_10 KvK,KKvK |
+  within $limit try $game --pieces 8 --tables KKvK,KvK --summary
 
-try --rules international --size 10 --pieces 8 --tables KKvK,KvK --summary <<END
-table positions wins losses draws longest
-KvK 2450 424 2 2024 3
-KKvK 117600 22638 572 94390 8
-END
+summary_of international_6 KvK,KKvK,KKKvK,KKKKvK |
+  within $limit try --rules international --size 6 --pieces 5 --tables KKKKvK,KvK,KKvK,KKKvK,KKvK \
+    --nodes 5 --slices 3 --seed 7 $heavy_faults --summary
 
-try --rules international --size 6 --pieces 5 --tables KKKKvK,KvK,KKvK,KKKvK,KKvK \
-  --nodes 5 --slices 3 --seed 7 --loss 30 --repeats 50 --crashes 5 --handovers 30 --summary <<END
-table positions wins losses draws longest
-KvK 306 68 2 236 3
-KKvK 4896 1192 108 3596 8
-KKKvK 24480 11458 5922 7100 18
-KKKKvK 85680 42876 34734 8070 18
-END
+summary_of simple_6 1v1,2v1,2v2 |
+  within $limit try --size 6 --pieces 4 --tables 1v1,2v1,2v2 --max-positions 23562 --summary
 
-try --size 6 --pieces 4 --tables 1v1,2v1,2v2 --max-positions 23562 --summary <<END
-table positions wins losses draws longest
-1v1 306 84 34 188 7
-2v1 4896 2536 2008 352 28
-2v2 18360 6459 582 11319 37
-END
-
-try --rules international --size 4 --pieces 3 --tables KvK <<END
+within $limit try --rules international --size 4 --pieces 3 --tables KvK <<END
 white black result plies move takes
 K1 K2 draw - 1-3 -
 K1 K3 draw - 1-4 -

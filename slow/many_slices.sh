@@ -1,16 +1,14 @@
 #!/bin/sh
 # Twenty computers with 100 slices a table may take only a few times as long as the default four
-# with eight. It takes about a minute, so the gate leaves it out: run
-# `stet build && slow/many_computers.sh`.
-set -eu
+# with eight.
+. "$(dirname "$0")/../test/helpers.sh"
 
 job='--rules international --size 6 --pieces 5 --summary'
 start=$(date +%s)
-expected=$("${PROGRAM:-tmp/main}" $job)
+"$PROGRAM" $job > usual
 middle=$(date +%s)
-found=$("${PROGRAM:-tmp/main}" $job --nodes 20 --slices 100)
+try $job --nodes 20 --slices 100 < usual
 few=$((middle - start)) many=$(($(date +%s) - middle))
 
 echo "four computers took $few seconds, and twenty took $many"
-test "$found" = "$expected"
 test "$many" -le $((4 * few))

@@ -1,119 +1,3 @@
-#!/bin/sh
-# The owner's summaries of the international game, and the owner's lines of its listing.
-set -eu
-
-# The expected summary comes on standard input.
-try() {
-  echo "trying $*"
-  "$PROGRAM" --rules international "$@" > summary
-  tr '\t' ' ' < summary > found
-  diff - found
-}
-
-"$PROGRAM" --rules international --size 10 > listing
-tr '\t' ' ' < listing > lines
-grep -Fx '32 1 win 17 32-28 -' lines
-grep -Fx '11 7,8 win 1 11x13 7,8' lines
-
-# In these two, crowning wins as well, but two plies later.
-grep -Fx '6,K7 K45 win 7 7-1 -' lines
-grep -Fx '10,K46 K5 win 1 46-14 -' lines
-
-# Faults and the number of computers make no difference, even to the choice among equal moves.
-"$PROGRAM" --rules international --size 10 --nodes 7 --slices 20 --seed 5 \
-  --loss 30 --repeats 50 --crashes 5 --handovers 30 > shared
-cmp listing shared
-
-try --size 10 --pieces 3 --summary <<END
-table positions wins losses draws longest
-KvK 2450 424 2 2024 3
-KvM 4410 2045 1510 855 8
-MvM 1985 736 450 799 17
-KKvK 117600 22638 572 94390 8
-KKvM 105840 51286 44030 10524 10
-KMvK 211680 40740 508 170432 9
-KMvM 190560 87248 69122 34190 18
-MMvK 95040 32076 11389 51575 28
-MMvM 85580 31807 20721 33052 33
-END
-
-try --size 6 --pieces 4 --nodes 5 --slices 3 --seed 7 --loss 30 --repeats 50 --crashes 5 --handovers 30 --summary <<END
-table positions wins losses draws longest
-KvK 306 68 2 236 3
-KvM 510 245 140 125 8
-MvM 213 94 48 71 9
-KKvK 4896 1192 108 3596 8
-KKvM 4080 2028 1542 510 9
-KMvK 8160 2036 110 6014 9
-KMvM 6816 3333 2289 1194 11
-MMvK 3360 1203 184 1973 17
-MMvM 2814 1334 753 727 17
-KKKvK 24480 11458 5922 7100 18
-KKKvM 20400 10216 9475 709 18
-KKMvK 61200 28502 13480 19218 25
-KKMvM 51120 25694 23328 2098 22
-KMMvK 50400 23427 9525 17448 38
-KMMvM 42210 21308 18650 2252 38
-MMMvK 13650 6245 1802 5603 42
-MMMvM 11466 5815 4775 876 40
-KKvKK 18360 1532 36 16792 9
-KKvKM 61200 12016 975 48209 13
-KKvMM 25200 11312 5799 8089 19
-KMvKM 51120 12095 824 38201 13
-KMvMM 42210 18790 7143 16277 19
-MMvMM 8739 3994 844 3901 21
-END
-
-try --size 5 --pieces 5 --summary <<END
-table positions wins losses draws longest
-KvK 156 44 4 108 3
-KvM 240 122 61 57 7
-MvM 93 48 33 12 7
-KKvK 1716 462 66 1188 4
-KKvM 1320 668 483 169 8
-KMvK 2640 760 82 1798 7
-KMvM 2046 1062 689 295 10
-MMvK 990 424 75 491 13
-MMvM 774 436 219 119 13
-KKKvK 5720 2532 1236 1952 15
-KKKvM 4400 2208 1918 274 14
-KKMvK 13200 5792 2639 4769 19
-KKMvM 10230 5173 4396 661 16
-KMMvK 9900 4397 1738 3765 26
-KMMvM 7740 3954 3250 536 20
-MMMvK 2400 1169 336 895 29
-MMMvM 1896 1001 767 128 28
-KKvKK 4290 422 10 3858 5
-KKvKM 13200 2790 308 10102 10
-KKvMM 4950 2329 1109 1512 15
-KMvKM 10230 2760 302 7168 9
-KMvMM 7740 3781 1390 2569 15
-MMvMM 1479 868 258 353 15
-KKKKvK 12870 6438 4831 1601 14
-KKKKvM 9900 4953 4713 234 14
-KKKMvK 39600 19795 14464 5341 18
-KKKMvM 30690 15371 14520 799 16
-KKMMvK 44550 22282 15630 6638 24
-KKMMvM 34830 17500 16329 1001 20
-KMMMvK 21600 10883 7148 3569 28
-KMMMvM 17064 8642 7899 523 28
-MMMMvK 3780 1979 1146 655 28
-MMMMvM 3024 1557 1378 89 28
-KKKvKK 25740 5154 678 19908 17
-KKKvKM 39600 14968 6352 18280 25
-KKKvMM 14850 7200 5350 2300 24
-KKMvKK 59400 11243 1116 47041 21
-KKMvKM 92070 33120 12178 46772 34
-KKMvMM 34830 17022 11865 5943 32
-KMMvKK 44550 10434 893 33223 27
-KMMvKM 69660 24934 6368 38358 44
-KMMvMM 26622 13355 8139 5128 32
-MMMvKK 10800 4731 1046 5023 29
-MMMvKM 17064 7808 1685 7571 43
-MMMvMM 6600 3610 1748 1242 32
-END
-
-try --size 4 --pieces 8 --nodes 2 --slices 2 --summary <<END
 table positions wins losses draws longest
 KvK 56 14 2 40 3
 KvM 84 39 15 30 5
@@ -325,4 +209,3 @@ KKMMvMMMM 122 0 122 0 0
 KMMMvKMMM 184 0 184 0 0
 KMMMvMMMM 64 0 64 0 0
 MMMMvMMMM 6 0 6 0 0
-END

@@ -1,13 +1,3 @@
-#!/bin/sh
-# Four pieces of the international game on 10 by 10 have to run under the default limits. It takes
-# over a minute, so the gate leaves it out: run `stet build && slow/four_pieces.sh`.
-#
-# The program checks every entry against its moves before it prints. The first nine tables are the
-# owner's. The others come from such a run, as the model is too slow for them.
-set -eu
-
-summary=$("${PROGRAM:-tmp/main}" --rules international --size 10 --pieces 4 --summary)
-expected=$(cat <<END
 table positions wins losses draws longest
 KvK 2450 424 2 2024 3
 KvM 4410 2045 1510 855 8
@@ -32,6 +22,4 @@ KKvMM 2233440 976340 663802 593298 28
 KMvKM 4478160 882645 26562 3568953 19
 KMvMM 4022260 1580120 872046 1570094 34
 MMvMM 903440 276206 96419 530815 39
-END
-)
-test "$(echo "$summary" | tr '\t' ' ')" = "$expected"
+KKKKvK 21187600 10660572 6115002 4412026 16
