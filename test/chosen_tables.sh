@@ -80,3 +80,83 @@ K8 K5 win 1 8x3 5
 K8 K6 draw - 8-5 -
 K8 K7 draw - 8-3 -
 END
+
+within $limit try --rules international --size 4 --pieces 2 --tables MvM <<END
+white black result plies move takes
+3 1 loss 0 - -
+3 2 win 3 3-1 -
+3 4 draw - 3-1 -
+3 5 win 1 3x8 5
+3 6 draw - 3-1 -
+4 1 win 5 4-2 -
+4 2 win 3 4-1 -
+4 3 win 3 4-2 -
+4 5 win 1 4x7 5
+4 6 draw - 4-1 -
+5 1 draw - 5-3 -
+5 2 draw - 5-3 -
+5 3 win 3 5-4 -
+5 4 win 1 5x2 4
+5 6 draw - 5-3 -
+6 1 loss 2 6-4 -
+6 2 loss 2 6-4 -
+6 3 win 3 6-4 -
+6 4 win 1 6x1 4
+6 5 loss 2 6-4 -
+7 1 win 5 7-5 -
+7 2 win 3 7-5 -
+7 3 loss 2 7-5 -
+7 4 loss 2 7-5 -
+7 5 win 1 7x4 5
+7 6 draw - 7-5 -
+8 1 win 5 8-5 -
+8 2 win 3 8-5 -
+8 3 loss 4 8-6 -
+8 4 loss 4 8-6 -
+8 5 win 1 8x3 5
+8 6 draw - 8-5 -
+END
+
+# These tables have so many men that some are shut in, and one has no positions at all.
+within $limit try --rules international --size 4 --pieces 8 \
+  --tables MMMMvMMMM,MMMMMMMvK,MMMMMMvM,MMMMMvMM <<END
+white black result plies move takes
+3,4,5,6,7,8 1 win 3 4-2 -
+3,4,5,6,7,8 2 win 1 3-1 -
+7 1,2,3,4,5,6 loss 0 - -
+8 1,2,3,4,5,6 loss 0 - -
+3,4,5,6,7 1,2 loss 0 - -
+3,4,5,6,8 1,2 loss 0 - -
+3,4,5,7,8 1,2 win 1 8-6 -
+3,4,5,7,8 1,6 win 3 4-2 -
+3,4,5,7,8 2,6 win 1 3-1 -
+3,4,6,7,8 1,2 win 1 7-5 -
+3,4,6,7,8 1,5 win 3 4-2 -
+3,4,6,7,8 2,5 win 1 3-1 -
+3,5,6,7,8 1,2 win 3 5-4 -
+3,5,6,7,8 1,4 win 3 5x2 4
+3,5,6,7,8 2,4 win 3 6x1 4
+4,5,6,7,8 1,2 win 3 5-3 -
+4,5,6,7,8 1,3 win 3 4-2 -
+4,5,6,7,8 2,3 win 5 4-1 -
+3,7 1,2,4,5,6 loss 6 3x8 5
+4,7 1,2,3,5,6 loss 0 - -
+5,7 1,2,3,4,6 loss 0 - -
+6,7 1,2,3,4,5 loss 0 - -
+3,8 1,2,4,5,6 loss 0 - -
+4,8 1,2,3,5,6 loss 6 4x7 5
+5,8 1,2,3,4,6 loss 0 - -
+6,8 1,2,3,4,5 loss 0 - -
+7,8 1,2,3,4,5 loss 6 8-6 -
+7,8 1,2,3,4,6 loss 4 7-5 -
+7,8 1,2,3,5,6 loss 2 7x4 5
+7,8 1,2,4,5,6 loss 4 8x3 5
+7,8 1,3,4,5,6 loss 0 - -
+7,8 2,3,4,5,6 loss 0 - -
+3,4,7,8 1,2,5,6 loss 0 - -
+3,5,7,8 1,2,4,6 loss 0 - -
+4,5,7,8 1,2,3,6 loss 0 - -
+3,6,7,8 1,2,4,5 loss 0 - -
+4,6,7,8 1,2,3,5 loss 0 - -
+5,6,7,8 1,2,3,4 loss 0 - -
+END

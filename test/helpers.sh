@@ -27,7 +27,7 @@ heavy_faults='--loss 30 --repeats 50 --crashes 5 --handovers 30'
 
 # try OPTION...
 # Expects the program to succeed, and to print what's on standard input, where a space stands for a
-# tab. If `measure` is set, the program runs under that command.
+# tab. Its standard error is left in `errors`. If `measure` is set, it runs under that command.
 try() {
   echo "trying $*"
   tr ' ' '\t' > wanted

@@ -16,6 +16,10 @@ within 40 try --size 4 --max-delay 65535 --handovers 99 < usual
 
 summary_up_to simple_4 3 | try --size 4 --slices 50 --max-delay 20000 --summary
 
+summary_up_to simple_5 3 | try --size 5 --nodes 3 --slices 2 --max-delay 3000 --crashes 30 \
+  --repeats 99 --handovers 99 -v --summary
+grep -q declares errors
+
 game='--rules international --size 4 --summary'
 summary_up_to international_4 4 | try $game --pieces 4 --max-delay 200 --crashes 0
 
