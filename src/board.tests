@@ -1,3 +1,4 @@
+import ./common { read_setup }
 import ./expected { grid_for, position_of }
 import ./model { Grid, Setup }
 
@@ -23,16 +24,8 @@ test "a capture can go round a ring and end where it began" {
   expect moves_on(10, [38], [32, 33, 22, 23]) == [(38, 38, 4)]
 }
 
-// Reads pieces as the listing writes them, such as "6,K7".
 fn international(white: Str, black: Str) -> Position {
-  var position = Position { mover: 0, waiter: 0 }
-  for piece in "{white},{black}".split(',') {
-    square = only((piece.trim_prefix("K").to_int() else panic("not a piece: {piece}")) - 1)
-    if white.split(',').has(piece) { position.mover |= square } else { position.waiter |= square }
-    if not piece.starts_with("K") { position.men |= square }
-  }
-
-  position
+  position_of(read_setup(:international, white, black))
 }
 
 // Each move on 10 by 10, with the number of pieces that it takes and a K if it crowns.

@@ -1,4 +1,5 @@
 import ./board { Position, Rules }
+import ./common { Frequent, Rare }
 import ./expected { expect_outcomes }
 import ./outcome { Outcome, judge }
 import ./referee { Referee, Truth }
@@ -7,6 +8,9 @@ const tiny_game = Truth(4, 4)
 const tiniest_game = Truth(4, 3)
 const tiniest_international_game = Truth(4, 2, :international)
 const international_game = Truth(4, 3, :international)
+
+type Few = Int where 1 <= it <= 5
+type Crowd = Int where 1 <= it <= 16
 
 // Far more than any of these runs needs, so that one that's stuck fails.
 fn max_ticks(conditions: Conditions) -> Int {
@@ -32,17 +36,13 @@ fn finish(edit cluster: Cluster, edit referee: Referee, truth: Truth) {
   }
 }
 
-type Few = Int where 1 <= it <= 5
-type Rare = Int where 0 <= it <= 10
-type Chance = Int where 0 <= it <= 60
-
 test "the rules hold, and every computer ends with the model's tables, whatever goes wrong" (
   seed: Int,
   nodes: Few,
   slices: Few,
   max_delay: Few,
-  loss: Chance,
-  repeats: Chance,
+  loss: Frequent,
+  repeats: Frequent,
   crashes: Rare,
   handovers: Rare,
 ) {
@@ -57,10 +57,10 @@ test "the same goes for the international game" (
   nodes: Few,
   slices: Few,
   max_delay: Few,
-  loss: Chance,
-  repeats: Chance,
+  loss: Frequent,
+  repeats: Frequent,
   crashes: Rare,
-  handovers: Chance,
+  handovers: Frequent,
 ) {
   set_time_limit(120s)
   links = Links { loss, repeats, max_delay }
@@ -73,10 +73,10 @@ test "the same goes for a job that's narrowed to any one table" (
   nodes: Few,
   slices: Few,
   max_delay: Few,
-  loss: Chance,
-  repeats: Chance,
+  loss: Frequent,
+  repeats: Frequent,
   crashes: Rare,
-  handovers: Chance,
+  handovers: Frequent,
   choice: Size,
 ) {
   set_time_limit(120s)
@@ -175,7 +175,6 @@ test "a crash can strike before the save, before the sending, or after both" {
   expect seen == Set.of([(false, false), (true, false), (true, true)])
 }
 
-type Crowd = Int where 1 <= it <= 16
 type Ticks = Int where 0 <= it <= 400
 
 // What's already on its way is carried over, and arrives no sooner than it was going to.
@@ -249,7 +248,7 @@ test "the rules hold, and the job finishes, with one fault or one size at an ext
   _ = run_refereed(Plan(4, 2, slices, :international), tiniest_international_game, conditions)
 }
 
-type Lag = Int where 1 <= it <= 300
+type ShortDelay = Int where 1 <= it <= 300
 
 // A round is a few journeys: a batch, its acknowledgment and a report. A handover at either end
 // adds a few more: the parcel, the news that it has arrived, and a wait to send the batch again.
@@ -259,7 +258,7 @@ test "a round takes only so many journeys, however slow they are and however oft
   seed: Int,
   nodes: Few,
   slices: Crowd,
-  max_delay: Lag,
+  max_delay: ShortDelay,
   repeats: Percent,
   handovers: Percent,
 ) {

@@ -3,6 +3,7 @@
 import sim
 import ./board { Rules }
 import ./cluster { Cluster, Conditions }
+import ./common { Common, Rare }
 import ./network { Delay, Links }
 import ./plan { Plan }
 
@@ -38,22 +39,20 @@ test "three kings against one in 300 slices queue far fewer batches than they ha
   }
 }
 
-type Few = Int where 1 <= it <= 4
+type UpToFour = Int where 1 <= it <= 4
 type Slices = Int where 1 <= it <= 400
-type Rare = Int where 0 <= it <= 10
-type Chance = Int where 0 <= it <= 40
 
 // A club plans by the two numbers that the limits count. A batch takes as much memory as ten or
 // twenty positions, so there mustn't be one for each position, or for each pair of slices.
 test "the queues grow only with the positions and with the slices to keep track of" (
   seed: Int,
-  nodes: Few,
+  nodes: UpToFour,
   slices: Slices,
-  max_delay: Few,
-  loss: Chance,
-  repeats: Chance,
+  max_delay: UpToFour,
+  loss: Common,
+  repeats: Common,
   crashes: Rare,
-  handovers: Chance,
+  handovers: Common,
 ) {
   set_time_limit(120s)
   plan = each(three_kings(slices), Plan(6, 4, slices))
@@ -99,11 +98,11 @@ test "the slowest network stays nearly empty, with many slices or many computers
 // The limit has no delay in it, as --max-delay counts toward neither of the command's limits.
 test "the network holds only so much, however slow it is and whatever goes wrong" (
   seed: Int,
-  nodes: Few,
+  nodes: UpToFour,
   slices: Slices,
   max_delay: Delay,
-  loss: Chance,
-  repeats: Chance,
+  loss: Common,
+  repeats: Common,
   crashes: Rare,
   handovers: Rare,
 ) {
@@ -113,18 +112,18 @@ test "the network holds only so much, however slow it is and whatever goes wrong
   expect_load_within(1_500_000, plan, Conditions { nodes, seed, links, crashes, handovers })
 }
 
-type Lag = Int where 1 <= it <= 5000
+type LongDelay = Int where 1 <= it <= 5000
 
 // Copying or listing slices is where a computer's time goes, and both allocate. A slow network has
 // far more ticks than the last test lets it have messages, so this allows nothing for a tick.
 test "a run's work goes by its messages and handovers, however many ticks it waits" (
   seed: Int,
-  nodes: Few,
+  nodes: UpToFour,
   slices: Slices,
-  max_delay: Lag,
-  loss: Chance,
+  max_delay: LongDelay,
+  loss: Common,
   crashes: Rare,
-  handovers: Chance,
+  handovers: Common,
 ) {
   set_time_limit(120s)
   plan = Plan(4, 2, slices, each(Rules.all))

@@ -1,32 +1,17 @@
 // These tests run the real main on a simulated machine.
 import server/scenarios { CommandResult, run_command }
+import ./common { Common, number, read_setup, read_squares }
 import ./expected { grid_for }
 import ./model { Grid, Setup }
 
 fn with_tool(scene: fn()) { scenarios.run(main, autostart: false, scene) }
 
-fn number(text: Str) -> Int { text.to_int() else panic("not a number: {text}") }
-
-fn squares(text: Str) -> List<Int> {
-  if text == "-" { [] } else { text.split(',').map(square => number(square) - 1) }
-}
-
-// In the international game, a piece with no K before it is a man.
-fn read_setup(rules: Rules, white: Str, black: Str) -> Setup {
-  (mover, waiter) = (squares(white.replace("K", "")), squares(black.replace("K", "")))
-  pieces = "{white},{black}"
-  men = pieces.split(',').filter(piece => not piece.starts_with("K")).map(man => number(man) - 1)
-  if rules is :international { return Setup { mover, waiter, men: men.sorted() } }
-  expect not pieces.contains("K")
-  Setup { mover, waiter }
-}
-
 // Plays a move as it's printed, and returns what the opponent faces.
 fn play(grid: Grid, setup: Setup, move: Str, takes: Str) -> Setup {
   (from, some(to)) = move.cut(if takes == "-" { '-' } else { 'x' }) else panic("not a move: {move}")
   expect setup.mover.has(number(from) - 1)
-  expect squares(takes).all(square => setup.waiter.has(square))
-  grid.play(setup, number(from) - 1, number(to) - 1, squares(takes))
+  expect read_squares(takes).all(square => setup.waiter.has(square))
+  grid.play(setup, number(from) - 1, number(to) - 1, read_squares(takes))
 }
 
 test "each position is printed once, with the model's result and a legal move that keeps it"
@@ -277,12 +262,11 @@ fn only_tables(names: [Text], whole_summary: Str, whole_listing: Str) -> (Text, 
 }
 
 type Choices = List<Size> where 1 <= it.size <= 4
-type Chance = Int where 0 <= it <= 40
 
 test "--tables prints just the named tables' lines, in the usual order, whatever goes wrong" (
   choices: Choices,
   seed: Size,
-  chance: Chance,
+  chance: Common,
 ) with scenarios {
   set_time_limit(120s)
   game = each("--size 4 --pieces 4", "--rules international --size 4 --pieces 3")

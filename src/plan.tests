@@ -1,3 +1,4 @@
+import ./common { positions_in }
 import ./expected { grid_for, position_of }
 
 fn names(pieces: PieceCount, rules: Rules) -> Text {
@@ -19,10 +20,6 @@ test "each position is in the table that the model names" {
     table = plan.table_of(plan.address_of(position_of(setup)).slice)
     expect table.name(:international) == setup.table_name()
   }
-}
-
-fn positions_in(plan: Plan, slice: SliceId) -> List<Position> {
-  List.filled_by(plan.slice_size(slice), offset => plan.position_at(Address { slice, offset }))
 }
 
 test "the slices hold every position exactly once" {

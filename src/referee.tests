@@ -2,10 +2,11 @@
 // computer can. After each tick it checks the rules in NOTES.md that are about the run.
 import ./board { Position, Rules }
 import ./cluster { Cluster }
+import ./common { positions_in }
 import ./expected { grid_for, model_outcomes, position_of }
 import ./material { Side, Table }
 import ./outcome { Outcome, Plies }
-import ./plan { Address, Plan, SliceId }
+import ./plan { Plan, SliceId }
 import ./slice { Batch, Finding, Slice }
 import ./solver { Parcel }
 
@@ -35,6 +36,7 @@ pub fn Referee.watch(edit self, cluster: Cluster, truth: Truth) {
   plan = cluster.job.plan
   for id in 0..plan.slice_count() {
     slice = only_live_copy(cluster, id) else continue
+    expect slice.cells.value.size() == plan.slice_size(id)
     match @latest.get(id) {
       none => expect_smaller_tables_complete(cluster, truth, slice)
       some(earlier) => if earlier != slice { expect_counted_once(plan, truth, earlier, slice) }
@@ -71,7 +73,7 @@ pub fn Referee.mid_round_handovers(self, plan: Plan, truth: Truth) -> Int {
 }
 
 fn is_half_counted(plan: Plan, truth: Truth, slice: Slice) -> Bool {
-  positions = positions_in(plan, slice)
+  positions = positions_in(plan, slice.id)
   positions.size.any_below(offset => {
     cell = slice.cells.value.cell_at(offset)
     cell.outcome is none and 0 < cell.unresolved_count() < truth.successors[positions[offset]].size
@@ -105,16 +107,9 @@ fn only_live_copy(cluster: Cluster, id: SliceId) -> Slice? {
   newest.slice
 }
 
-fn positions_in(plan: Plan, slice: Slice) -> List<Position> {
-  List.filled_by(slice.cells.value.size(), offset => plan.position_at(Address {
-    slice: slice.id,
-    offset,
-  }))
-}
-
 fn expect_smaller_tables_complete(cluster: Cluster, truth: Truth, started: Slice) {
   plan = cluster.job.plan
-  for position in positions_in(plan, started) {
+  for position in positions_in(plan, started.id) {
     for next in truth.successors[position] {
       if next.mover == 0 { continue }
       reached = Table.of_sides(Side.of(next, next.mover), Side.of(next, next.waiter))
@@ -125,7 +120,7 @@ fn expect_smaller_tables_complete(cluster: Cluster, truth: Truth, started: Slice
 }
 
 fn expect_counted_once(plan: Plan, truth: Truth, earlier: Slice, slice: Slice) {
-  for offset, position in positions_in(plan, slice) {
+  for offset, position in positions_in(plan, slice.id) {
     (before, cell) = (earlier.cells.value.cell_at(offset), slice.cells.value.cell_at(offset))
     if cell == before { continue }
 
