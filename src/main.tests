@@ -4,7 +4,20 @@ import ./common { Common, number, read_setup, read_squares }
 import ./expected { grid_for }
 import ./model { Grid, Setup }
 
+const listing_heading = "white\tblack\tresult\tplies\tmove\ttakes\n"
+const summary_heading = "table\tpositions\twins\tlosses\tdraws\tlongest\n"
+
 fn with_tool(scene: fn()) { scenarios.run(main, autostart: false, scene) }
+
+// Expects exit code 2, no output, and one line on standard error that has each of these words.
+fn expect_refused(options: Str, mentions: [Str]) {
+  run = run_command(options)
+  expect run.exit_code == 2 and run.stdout == "" and run.stderr.lines().size == 1
+  words = run.stderr.words().map(word => word.trim_chars(ascii_set(",.;:()")))
+  for mention in mentions { expect words.has(mention) }
+}
+
+// The listing and the summary.
 
 // Plays a move as it's printed, and returns what the opponent faces.
 fn play(grid: Grid, setup: Setup, move: Str, takes: Str) -> Setup {
@@ -28,7 +41,7 @@ test "each position is printed once, with the model's result and a legal move th
   with_tool(() => {
     run = run_command("--rules {rules.name} --size {size} --pieces {pieces} --slices 2")
     lines = run.stdout.lines()
-    expect run.exit_code == 0 and lines[0] == "white\tblack\tresult\tplies\tmove\ttakes"
+    expect run.exit_code == 0 and run.stdout.starts_with(listing_heading)
     var printed = Set<Setup>()
     for line in lines[1..] {
       [white, black, result, plies, move, takes] = line.split('\t').list() else panic("{line}")
@@ -57,7 +70,7 @@ test "the summary counts the positions as the model does" with scenarios {
   size = each(5, 6)  // Only the larger has draws.
   grid = Grid(size)
   lengths = grid.solve(3)
-  var expected = "table\tpositions\twins\tlosses\tdraws\tlongest\n"
+  var expected: Text = summary_heading
   for (name, pieces) in [("1v1", 2), ("2v1", 3)] {
     setups = grid.setups(3).filter(setup => setup.mover.size + setup.waiter.size == pieces)
     decided = setups.filter_map(setup => lengths.get(setup))
@@ -74,17 +87,21 @@ test "the summary counts the positions as the model does" with scenarios {
 test "the smallest summaries are the owner's, and the game is simple unless it's chosen"
     with scenarios {
   with_tool(() => {
-    heading = "table\tpositions\twins\tlosses\tdraws\tlongest\n"
     job = "--size 4 --pieces 2 --summary"
     simple = run_command("--rules simple {job}")
-    expect simple.stdout == "{heading}1v1\t56\t16\t6\t34\t3\n" and run_command(job) == simple
+    expect simple.stdout == "{summary_heading}1v1\t56\t16\t6\t34\t3\n"
+      and run_command(job) == simple
+
+    larger = run_command("--size 4 --pieces 3 --summary")
+    expect larger.stdout == "{simple.stdout}2v1\t336\t98\t48\t190\t4\n"
 
     tables = "KvK\t56\t14\t2\t40\t3\nKvM\t84\t39\t15\t30\t5\nMvM\t32\t16\t8\t8\t5\n"
-    run = run_command("--rules international {job} --max-positions 172")
-    expect run.exit_code == 0 and run.stdout == heading + tables
-    expect_refused("--rules international {job} --max-positions 171", ["172", "171"])
+    run = run_command("--rules international {job}")
+    expect run.exit_code == 0 and run.stdout == summary_heading + tables
   })
 }
+
+// The options.
 
 test "a seed repeats a run, and another seed changes the run but not the tables" with scenarios {
   job = "--rules {each(Rules.all).name} --size 4"
@@ -159,12 +176,32 @@ test "a number that's out of range is refused, and so is an unknown game" with s
   })
 }
 
-fn expect_refused(options: Str, mentions: [Str]) {
-  run = run_command(options)
-  expect run.exit_code == 2 and run.stdout == "" and run.stderr.lines().size == 1
-  words = run.stderr.words().map(word => word.trim_chars(ascii_set(",.;:()")))
-  for mention in mentions { expect words.has(mention) }
+test "--help lists every option" with scenarios {
+  options = [
+    "--rules",
+    "--size N",
+    "--pieces N",
+    "--nodes N",
+    "--slices N",
+    "--seed N",
+    "--loss N",
+    "--repeats N",
+    "--max-delay N",
+    "--crashes N",
+    "--handovers N",
+    "--summary",
+    "--verbose",
+    "--tables NAMES",
+    "--max-positions N",
+  ]
+
+  with_tool(() => {
+    help = run_command("--help").stdout
+    for option in options { expect help.contains(option) }
+  })
 }
+
+// The two limits.
 
 test "a job with too many positions is refused" with scenarios {
   with_tool(() => {
@@ -188,19 +225,16 @@ test "a job that's over both limits is refused for its positions" with scenarios
   })
 }
 
-test "a job with just as many positions as the limit runs" with scenarios {
+test "a job with just as many positions as the limit runs, and prints the same" with scenarios {
+  (job, positions) = each(
+    ("--size 4 --pieces 3 --summary", 392),
+    ("--rules international --size 4 --pieces 2 --summary", 172),
+  )
   with_tool(() => {
-    run = run_command("--size 4 --pieces 3 --max-positions 392 --summary")
-    heading = "table\tpositions\twins\tlosses\tdraws\tlongest\n"
-    expect run.exit_code == 0
-    expect run.stdout == "{heading}1v1\t56\t16\t6\t34\t3\n2v1\t336\t98\t48\t190\t4\n"
-    expect_refused("--size 4 --pieces 3 --max-positions 391", ["392", "391", "--max-positions"])
-  })
-}
-
-test "--help lists --max-positions" with scenarios {
-  with_tool(() => {
-    expect run_command("--help").stdout.contains("--max-positions N")
+    run = run_command("{job} --max-positions {positions}")
+    expect run.exit_code == 0 and run == run_command(job)
+    (needed, limit) = ("{positions}", "{positions - 1}")
+    expect_refused("{job} --max-positions {limit}", [needed, limit, "--max-positions"])
   })
 }
 
@@ -219,7 +253,15 @@ fn count_positions(grid: Grid, pieces: Int) -> Int {
   ways.values().sum()
 }
 
-const table_counts = [[1, 2, 4, 6, 9, 12, 16], [3, 9, 23, 45, 82, 134, 210]]
+// How many tables a whole job has. The figures are written out, so as not to rest on the plan.
+fn table_count(rules: Rules, pieces: PieceCount) -> Int {
+  from_two_pieces = match rules {
+    :simple => [1, 2, 4, 6, 9, 12, 16]
+    :international => [3, 9, 23, 45, 82, 134, 210]
+  }
+
+  from_two_pieces[pieces - 2]
+}
 
 test "a job of any size is refused, with its numbers, if it's over a limit by any amount" (
   size: BoardSize,
@@ -231,7 +273,7 @@ test "a job of any size is refused, with its numbers, if it's over a limit by an
   rules = each(Rules.all)
   positions = count_positions(grid_for(size, rules), pieces)
   limit = positions - 1 - excess % (positions - 1)
-  tracked = nodes * slices * table_counts[Int(rules)][pieces - 2]
+  tracked = nodes * slices * table_count(rules, pieces)
   game = "--rules {rules.name} --size {size} --pieces {pieces}"
   job = "{game} --nodes {nodes} --slices {slices} --verbose"
   with_tool(() => {
@@ -243,6 +285,28 @@ test "a job of any size is refused, with its numbers, if it's over a limit by an
     }
   })
 }
+
+test "the limits count the named tables and those that they need, and no others" with scenarios {
+  kings = each("KvK,KKvK,KKKvK,KKKKvK", "KKKKvK")
+  with_tool(() => {
+    job = "--rules international --size 10 --pieces 5 --tables {kings}"
+    expect_refused("{job} --max-positions 23150049", ["23,150,050", "23,150,049"])
+    for names in ["KvK,KKvK", "KKvK"] {
+      expect_refused("--rules international --tables {names} --nodes 8 --slices 62501", [
+        "1,000,016",
+      ])
+    }
+
+    small = "--size 4 --pieces 8 --tables 2v1"
+    expect run_command("{small} --max-positions 392").exit_code == 0
+    expect_refused("{small} --max-positions 391", ["392", "391"])
+
+    // Every --tables counts.
+    expect_refused("--pieces 4 --tables 3v1 --tables 2v2 --max-positions 48041", ["48,042"])
+  })
+}
+
+// Choosing tables.
 
 // The listing has a run of lines for each line of the summary, and both begin with a heading.
 fn only_tables(names: [Text], whole_summary: Str, whole_listing: Str) -> (Text, Text) {
@@ -287,9 +351,8 @@ test "--tables prints just the named tables' lines, in the usual order, whatever
 test "a named table with no positions has zeros in the summary, and no lines" with scenarios {
   with_tool(() => {
     job = "--rules international --size 4 --pieces 8 --tables MMMMMMMvK --nodes 1 --slices 1"
-    heading = "table\tpositions\twins\tlosses\tdraws\tlongest\n"
-    expect run_command("{job} --summary").stdout == "{heading}MMMMMMMvK\t0\t0\t0\t0\t0\n"
-    expect run_command(job).stdout == "white\tblack\tresult\tplies\tmove\ttakes\n"
+    expect run_command("{job} --summary").stdout == "{summary_heading}MMMMMMMvK\t0\t0\t0\t0\t0\n"
+    expect run_command(job).stdout == listing_heading
   })
 }
 
@@ -304,23 +367,6 @@ test "the computers start just the named tables and those that they need" with s
 test "naming every table gives the same run as naming none" with scenarios {
   with_tool(() => {
     expect run_command("--size 4 -v --tables 2v1,1v1") == run_command("--size 4 -v")
-  })
-}
-
-test "the limits count the named tables and those that they need, and no others" with scenarios {
-  kings = each("KvK,KKvK,KKKvK,KKKKvK", "KKKKvK")
-  with_tool(() => {
-    job = "--rules international --size 10 --pieces 5 --tables {kings}"
-    expect_refused("{job} --max-positions 23150049", ["23,150,050", "23,150,049"])
-    for names in ["KvK,KKvK", "KKvK"] {
-      expect_refused("--rules international --tables {names} --nodes 8 --slices 62501", [
-        "1,000,016",
-      ])
-    }
-
-    small = "--size 4 --pieces 8 --tables 2v1"
-    expect run_command("{small} --max-positions 392").exit_code == 0
-    expect_refused("{small} --max-positions 391", ["392", "391"])
   })
 }
 
@@ -357,19 +403,16 @@ test "the first bad name is reported, ahead of either limit" with scenarios {
 
 test "a second --tables adds to the first" with scenarios {
   with_tool(() => {
-    heading = "table\tpositions\twins\tlosses\tdraws\tlongest\n"
     run = run_command("--pieces 4 --tables 2v2,2v1 --tables 1v1 --tables 2v1 --summary")
     smaller = "1v1\t306\t84\t34\t188\t7\n2v1\t4896\t2536\t2008\t352\t28\n"
     expect run.exit_code == 0
-    expect run.stdout == "{heading}{smaller}2v2\t18360\t6459\t582\t11319\t37\n"
+    expect run.stdout == "{summary_heading}{smaller}2v2\t18360\t6459\t582\t11319\t37\n"
 
     // Any other option keeps its last value.
     job = "--rules international --size 6 --tables KMvK --size 4 --tables KvK --summary"
     tables = "KvK\t56\t14\t2\t40\t3\nKMvK\t504\t221\t104\t179\t22\n"
     expect run_command(job) is CommandResult { exit_code: 0, stdout, .. }
-      and stdout == heading + tables
-
-    expect_refused("--pieces 4 --tables 3v1 --tables 2v2 --max-positions 48041", ["48,042"])
+      and stdout == summary_heading + tables
   })
 }
 
@@ -391,11 +434,5 @@ test "however a list is shared among several --tables, the command does just the
 
   with_tool(() => {
     expect run_command("{job}{apart}") == run_command("{job}{joined}")
-  })
-}
-
-test "--help lists --tables" with scenarios {
-  with_tool(() => {
-    expect run_command("--help").stdout.contains("--tables NAMES")
   })
 }
