@@ -1,13 +1,15 @@
 import ./board { Position, Rules }
 import ./common { Frequent, Rare }
 import ./expected { expect_outcomes }
+import ./material { Table }
 import ./outcome { Outcome, judge }
 import ./referee { Referee, Truth }
 
-const tiny_game = Truth(4, 4)
-const tiniest_game = Truth(4, 3)
-const tiniest_international_game = Truth(4, 2, :international)
-const international_game = Truth(4, 3, :international)
+// What the model says about each game on 4 by 4, with up to so many pieces.
+const simple_3_pieces = Truth(4, 3)
+const simple_4_pieces = Truth(4, 4)
+const international_2_pieces = Truth(4, 2, :international)
+const international_3_pieces = Truth(4, 3, :international)
 
 type Few = Int where 1 <= it <= 5
 type Crowd = Int where 1 <= it <= 16
@@ -36,39 +38,18 @@ fn finish(edit cluster: Cluster, edit referee: Referee, truth: Truth) {
   }
 }
 
+// Keeps one table and those that it needs, and what the model says about them.
+fn narrowed(whole: Plan, truth: Truth, table: Table) -> (Plan, Truth) {
+  plan = whole.narrowed_to([table])
+  var needed = truth
+  needed.outcomes.retain((position, _) => {
+    plan.tables.has(whole.table_of(whole.address_of(position).slice))
+  })
+
+  (plan, needed)
+}
+
 test "the rules hold, and every computer ends with the model's tables, whatever goes wrong" (
-  seed: Int,
-  nodes: Few,
-  slices: Few,
-  max_delay: Few,
-  loss: Frequent,
-  repeats: Frequent,
-  crashes: Rare,
-  handovers: Rare,
-) {
-  set_time_limit(120s)
-  links = Links { loss, repeats, max_delay }
-  conditions = Conditions { nodes, seed, links, crashes, handovers }
-  _ = run_refereed(Plan(4, 4, slices), tiny_game, conditions)
-}
-
-test "the same goes for the international game" (
-  seed: Int,
-  nodes: Few,
-  slices: Few,
-  max_delay: Few,
-  loss: Frequent,
-  repeats: Frequent,
-  crashes: Rare,
-  handovers: Frequent,
-) {
-  set_time_limit(120s)
-  links = Links { loss, repeats, max_delay }
-  conditions = Conditions { nodes, seed, links, crashes, handovers }
-  _ = run_refereed(Plan(4, 3, slices, :international), international_game, conditions)
-}
-
-test "the same goes for a job that's narrowed to any one table" (
   seed: Int,
   nodes: Few,
   slices: Few,
@@ -80,16 +61,17 @@ test "the same goes for a job that's narrowed to any one table" (
   choice: Size,
 ) {
   set_time_limit(120s)
-  (whole, truth) =
-    each((Plan(4, 4, slices), tiny_game), (Plan(4, 3, slices, :international), international_game))
-  plan = whole.narrowed_to([whole.tables[choice % whole.tables.size]])
-  var needed = truth
-  needed.outcomes.retain((position, _) => {
-    plan.tables.has(whole.table_of(whole.address_of(position).slice))
-  })
+  var (plan, truth) = each(
+    (Plan(4, 4, slices), simple_4_pieces),
+    (Plan(4, 3, slices, :international), international_3_pieces),
+  )
+  is_narrowed = each(false, true)
+  if is_narrowed {
+    (plan, truth) = narrowed(plan, truth, plan.tables[choice % plan.tables.size])
+  }
 
   links = Links { loss, repeats, max_delay }
-  _ = run_refereed(plan, needed, Conditions { nodes, seed, links, crashes, handovers })
+  _ = run_refereed(plan, truth, Conditions { nodes, seed, links, crashes, handovers })
 }
 
 test "the rules hold through longer games, with many faults of every kind" {
@@ -202,8 +184,8 @@ test "the rules hold through a storm of any strength, and the job finishes once 
 ) {
   set_time_limit(120s)
   (plan, truth) = each(
-    (Plan(4, 3, slices), tiniest_game),
-    (Plan(4, 2, slices, :international), tiniest_international_game),
+    (Plan(4, 3, slices), simple_3_pieces),
+    (Plan(4, 2, slices, :international), international_2_pieces),
   )
   calm = Conditions { nodes, seed }
   var cluster = Cluster(plan, calm), referee = Referee()
@@ -244,8 +226,8 @@ test "the rules hold, and the job finishes, with one fault or one size at an ext
     (60, usual),
   )
 
-  _ = run_refereed(Plan(4, 3, slices), tiniest_game, conditions)
-  _ = run_refereed(Plan(4, 2, slices, :international), tiniest_international_game, conditions)
+  _ = run_refereed(Plan(4, 3, slices), simple_3_pieces, conditions)
+  _ = run_refereed(Plan(4, 2, slices, :international), international_2_pieces, conditions)
 }
 
 type ShortDelay = Int where 1 <= it <= 300
