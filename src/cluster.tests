@@ -14,21 +14,24 @@ const international_3_pieces = Truth(4, 3, :international)
 type Few = Int where 1 <= it <= 5
 type Crowd = Int where 1 <= it <= 16
 
-// Far more than any of these runs needs, so that one that's stuck fails.
-fn max_ticks(conditions: Conditions) -> Int {
-  if conditions.crashes < 70 { 100_000 } else { 1_000_000 }
-}
+// Far more than a run needs, so that one that's stuck fails.
+const max_ticks = 100_000
 
 // Checks the rules after every tick, and every computer's tables at the end.
-fn run_refereed(plan: Plan, truth: Truth, conditions: Conditions) -> Cluster {
+fn run_refereed(
+  plan: Plan,
+  truth: Truth,
+  conditions: Conditions,
+  limit: Int = max_ticks,
+) -> Cluster {
   var cluster = Cluster(plan, conditions), referee = Referee()
-  finish(edit cluster, edit referee, truth)
+  finish(edit cluster, edit referee, truth, limit)
   cluster
 }
 
-fn finish(edit cluster: Cluster, edit referee: Referee, truth: Truth) {
+fn finish(edit cluster: Cluster, edit referee: Referee, truth: Truth, limit: Int = max_ticks) {
   while not cluster.is_done() {
-    expect cluster.now < max_ticks(cluster.conditions)
+    expect cluster.now < limit
     cluster.tick()
     referee.watch(cluster, truth)
   }
@@ -207,17 +210,16 @@ test "the rules hold through a storm of any strength, and the job finishes once 
   finish(edit cluster, edit referee, truth)
 }
 
+const usual = Conditions {
+  nodes: 3,
+  links: Links { loss: 10, repeats: 10, max_delay: 2 },
+  crashes: 2,
+  handovers: 5,
+}
+
 test "the rules hold, and the job finishes, with one fault or one size at an extreme" {
   set_time_limit(120s)
-  usual = Conditions {
-    nodes: 3,
-    links: Links { loss: 10, repeats: 10, max_delay: 2 },
-    crashes: 2,
-    handovers: 5,
-  }
-
   (slices, conditions) = each(
-    (3, Conditions { ..usual, crashes: 70 }),
     (3, Conditions { ..usual, handovers: 99 }),
     (3, Conditions { ..usual, links: Links { loss: 90 } }),
     (3, Conditions { ..usual, links: Links { repeats: 99, max_delay: 40 } }),
@@ -228,6 +230,20 @@ test "the rules hold, and the job finishes, with one fault or one size at an ext
 
   _ = run_refereed(Plan(4, 3, slices), simple_3_pieces, conditions)
   _ = run_refereed(Plan(4, 2, slices, :international), international_2_pieces, conditions)
+}
+
+// Here a run's length is down to luck, so max_ticks is for the average of twenty. Over 6,000 seeds,
+// the games averaged 54,000 and 72,000 ticks, the slowest twenty 88,000, and the slowest run
+// 193,000.
+test "the rules hold, and the job finishes in good time, with 70 percent crashes" {
+  set_time_limit(120s)
+  (plan, truth) =
+    each((Plan(4, 3, 3), simple_3_pieces), (Plan(4, 2, 3, :international), international_2_pieces))
+  ticks = List.filled_by(20, at => {
+    run_refereed(plan, truth, Conditions { ..usual, seed: at + 1, crashes: 70 }, limit: 250_000).now
+  })
+
+  expect ticks.sum() / ticks.size < max_ticks
 }
 
 type ShortDelay = Int where 1 <= it <= 300
