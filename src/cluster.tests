@@ -77,23 +77,35 @@ test "the rules hold, and every computer ends with the model's tables, whatever 
   _ = run_refereed(plan, truth, Conditions { nodes, seed, links, crashes, handovers })
 }
 
+const bad_links = Links { loss: 20, repeats: 50, max_delay: 4 }
+const many_faults = Conditions { nodes: 3, links: bad_links, crashes: 4, handovers: 10 }
+
+// The simple game's runs are shorter, so it takes more handovers for any seed to reach these
+// counts.
 test "the rules hold through longer games, with many faults of every kind" {
   set_time_limit(120s)
-  links = Links { loss: 20, repeats: 50, max_delay: 4 }
-  (rules, size, pieces) = each((Rules.simple, 6, 3), (Rules.international, 4, 4))
+  (rules, size, pieces, handovers) = each((Rules.simple, 6, 3, 30), (Rules.international, 4, 4, 10))
   (plan, truth) = (Plan(size, pieces, 5, rules), Truth(size, pieces, rules))
-  var mid_round_handovers = 0
-  for seed in 1..=3 {
-    conditions = Conditions { nodes: 3, seed, links, crashes: 4, handovers: 10 }
-    var cluster = Cluster(plan, conditions), referee = Referee()
-    finish(edit cluster, edit referee, truth)
-    traffic = cluster.network.traffic
-    expect min(traffic.lost, traffic.repeated) > 500
-    expect min(cluster.crash_count, cluster.handover_count()) > 50
-    mid_round_handovers += referee.mid_round_handovers(plan, truth)
-  }
+  conditions = Conditions { ..many_faults, seed: each(1..=3), handovers }
+  var cluster = Cluster(plan, conditions), referee = Referee()
+  finish(edit cluster, edit referee, truth)
+  traffic = cluster.network.traffic
+  expect min(traffic.lost, traffic.repeated) > 500
+  expect min(cluster.crash_count, cluster.handover_count()) > 50
+  expect referee.mid_round_handovers(plan, truth) > 50
+}
 
-  expect mid_round_handovers > 150
+// Over 1,000 seeds, a run had 82 on average and as few as 2. No twenty averaged under 74.
+test "with fewer handovers, the simple game's slices still leave in mid-round in every run" {
+  set_time_limit(120s)
+  (plan, truth) = (Plan(6, 3, 5), Truth(6, 3))
+  counts = List.filled_by(20, at => {
+    var cluster = Cluster(plan, Conditions { ..many_faults, seed: at + 1 }), referee = Referee()
+    finish(edit cluster, edit referee, truth)
+    referee.mid_round_handovers(plan, truth)
+  })
+
+  expect counts.all(count => count > 0) and counts.sum() / counts.size > 60
 }
 
 test "the rules hold while slices wait for room to begin their rounds" {
