@@ -47,21 +47,21 @@ pub fn Bulletin.merge(edit self, other: Bulletin) {
   for slice, notice in other.notices { @post(slice, notice) }
 }
 
-// The latest report from each slice of this one's table.
-pub fn Bulletin.reports(self, plan: Plan, slice: SliceId) -> List<Report?> {
+// The latest report from each slice of the plan's nth table.
+pub fn Bulletin.reports(self, plan: Plan, number: Size) -> List<Report?> {
   claim result.size == plan.slices_per_table
   claim every other, notice in @notices {
-    if plan.table_number(other) == plan.table_number(slice) { result.has(notice.report) }
+    if plan.table_number(other) == number { result.has(notice.report) }
   }
 
   claim every report in result {
     any other, notice in @notices {
-      plan.table_number(other) == plan.table_number(slice) and notice.report == report
+      plan.table_number(other) == number and notice.report == report
     }
   }
 
-  first = plan.first_slice(plan.table_of(slice))
-  @notices[first..first + plan.slices_per_table].map(notice => notice.report)
+  (first, end) = plan.slice_range(number)
+  @notices[first..end].map(notice => notice.report)
 }
 
 test "a late notice doesn't replace a newer one" {

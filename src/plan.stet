@@ -111,6 +111,12 @@ pub spec fn Plan.waits_for(self, slice: Int, other: Int) -> Bool {
     and table.reaches(smaller)
 }
 
+// The slices of the nth table, as the first and the one after the last.
+pub fn Plan.slice_range(self, number: Size) -> (SliceId, SliceId) {
+  first = number * @slices_per_table
+  (first, first + @slices_per_table)
+}
+
 pub fn Plan.first_slice(self, table: Table) -> SliceId {
   (@tables.find(table) else panic("the table isn't in the plan")) * @slices_per_table
 }

@@ -4,18 +4,12 @@ import ./bulletin { Bulletin, NodeCount, NodeId, Notice }
 import ./history
 import ./ledger { Ledger }
 import ./library { Library, Page }
-import ./material { Table }
 import ./outcome { Plies }
 import ./plan { Plan, SliceId }
+import ./ration { Ration }
 import ./rounds { Report, is_quiet, next_step }
 import ./slice { Batch, BatchId, Slice, has_counted }
 import ./timetable { Pace, Request, Tick, Timetable }
-
-// A batch and its messages take a few hundred bytes, so this adds about ten to each position.
-const positions_per_batch = 32
-
-// A table with few slices has room for all of their batches, however small it is.
-const spare_batches = 256
 
 // A slice on its way to a new owner, with the notice that the new owner will post.
 pub data Parcel { slice: Slice, notice: Notice }
@@ -246,8 +240,13 @@ pub fn Solver.work(edit self, plan: Plan) {
 
     own = @own_slices(plan, number)
     if own.is_empty() { continue }
-    @advance_together(plan, own)
-    @start_if_ready(plan, own)
+    @post_reports(own)
+    spec reported = self
+    @advance_together(plan, number, own)
+    proof slices_stay_kept(old self, reported, self)
+    spec advanced = self
+    @start_if_ready(plan, number, own)
+    proof slices_stay_kept(old self, advanced, self)
   }
 
   // Findings between two slices here have no need of the network.
@@ -263,25 +262,23 @@ fn Solver.own_slices(self, plan: Plan, number: Size) -> List<SliceId> {
   claim every id in result { id < @holdings.size and plan.table_number(id) == number }
 
   var own = List<SliceId>()
-  first = number * plan.slices_per_table
-  for id in first..first + plan.slices_per_table {
+  (first, end) = plan.slice_range(number)
+  for id in first..end {
     if @holdings[id] is :unstarted | :working(_) { own.push(id) }
   }
 
   own
 }
 
-spec fn Solver.are_of_one_table(self, plan: Plan, ids: [SliceId]) -> Bool {
-  ids.size > 0 and every id in ids {
-    id < @holdings.size and plan.table_number(id) == plan.table_number(ids[0])
-  }
+spec fn Solver.are_of_table(self, plan: Plan, number: Int, ids: [SliceId]) -> Bool {
+  ids.size > 0 and every id in ids { id < @holdings.size and plan.table_number(id) == number }
 }
 
-fn Solver.start_if_ready(edit self, plan: Plan, ids: [SliceId]) {
-  proved require identical(plan, @ledger.history.plan) and @are_of_one_table(plan, ids)
+fn Solver.start_if_ready(edit self, plan: Plan, number: Size, ids: [SliceId]) {
+  proved require identical(plan, @ledger.history.plan) and @are_of_table(plan, number, ids)
 
   if not ids.any(id => @holdings[id] is :unstarted) { return }
-  if not @library.is_ready_for(plan, plan.table_of(ids[0])) { return }
+  if not @library.is_ready_for(plan, plan.tables[number]) { return }
   for id in ids {
     invariant @keeps_slices_of(old self) and @ledger.comes_from(old @ledger, @me)
 
@@ -301,54 +298,10 @@ fn Solver.start(edit self, plan: Plan, id: SliceId) {
   @ledger = proof_only(@ledger.with_holding(id, @holdings[id]))
 }
 
-fn Solver.advance_together(edit self, plan: Plan, ids: [SliceId]) {
-  proved require identical(plan, @ledger.history.plan) and @are_of_one_table(plan, ids)
+fn Solver.post_reports(edit self, ids: [SliceId]) {
+  claim identical(self, Solver { ..old self, bulletin: @bulletin })
 
   for id in ids { @post_report(id) }
-
-  // A slice that's a round ahead of another has to wait for it.
-  round = ids.filter_map(id => @round_of(id)).min() else return
-  reports = @bulletin.reports(plan, ids[0])
-  step = next_step(reports, round)
-  if step is :wait { return }
-
-  // The round really is over, however old the reports are.
-  prove every other, heard in @bulletin.notices { @ledger.history.bears_out(other, heard.report) }
-  proof history.reading_reports(@ledger.history, plan.table_number(ids[0]), reports, round)
-  var room = @room_for_batches(plan, plan.table_of(ids[0]))
-  for id in ids {
-    invariant @keeps_slices_of(old self) and @ledger.comes_from(old @ledger, @me)
-
-    spec before = self
-    if step is :declare_draws {
-      @declare_draws(plan, id, round, reports)
-    } else if room > 0 {
-      room -= @begin_round_after(plan, id, round)
-    }
-
-    proof slices_stay_kept(old self, before, self)
-  }
-}
-
-// How many more batches the table's slices may queue here. Each slice can have one for every other,
-// so if they all began a round at once, the batches would take far more memory than the table.
-// Those that wait still count the findings that they're sent, so the queues always empty.
-fn Solver.room_for_batches(self, plan: Plan, table: Table) -> Int {
-  var room = spare_batches + plan.slices_per_table
-  first = plan.first_slice(table)
-  for holding in @holdings[first..first + plan.slices_per_table] {
-    match holding {
-      :working(slice) => room += slice.cells.value.size() / positions_per_batch - slice.outbox.size
-      :leaving(parcel) => room -= parcel.slice.outbox.size
-      :nothing | :unstarted => {}
-    }
-  }
-
-  room
-}
-
-fn Solver.round_of(self, id: SliceId) -> Plies? {
-  if @holdings[id] is :working(slice) { slice.round } else { none }
 }
 
 fn Solver.post_report(edit self, id: SliceId) {
@@ -362,29 +315,100 @@ fn Solver.post_report(edit self, id: SliceId) {
   @bulletin.edit_value(bulletin => bulletin.post(id, Notice { ..bulletin.notices[id], report }))
 }
 
-// Returns how many batches the slice has queued by doing so.
-fn Solver.begin_round_after(edit self, plan: Plan, id: SliceId, round: Plies) -> Size {
+// Once every slice of the table has reported a round, those here either finish or go on.
+fn Solver.advance_together(edit self, plan: Plan, number: Size, ids: [SliceId]) {
+  proved require identical(plan, @ledger.history.plan) and @are_of_table(plan, number, ids)
+
+  // A slice that's a round ahead of another has to wait for it.
+  round = ids.filter_map(id => @round_of(id)).min() else return
+  reports = @bulletin.reports(plan, number)
+  step = next_step(reports, round)
+  if step is :wait { return }
+
+  // The round really is over, however old the reports are.
+  prove every other, heard in @bulletin.notices { @ledger.history.bears_out(other, heard.report) }
+  proof history.reading_reports(@ledger.history, number, reports, round)
+  if step is :declare_draws {
+    @finish_all(plan, number, ids, round, reports)
+  } else {
+    @go_on_while_there_is_room(plan, number, ids, round)
+  }
+}
+
+fn Solver.finish_all(
+  edit self,
+  plan: Plan,
+  number: Size,
+  ids: [SliceId],
+  round: Plies,
+  reports: [Report?],
+) {
+  proved require identical(plan, @ledger.history.plan) and @are_of_table(plan, number, ids)
+  proved require reports.size == plan.slices_per_table and is_quiet(reports, round)
+  proved require @ledger.history.was_quiet(number, round)
+
+  for id in ids {
+    invariant @keeps_slices_of(old self) and @ledger.comes_from(old @ledger, @me)
+
+    spec before = self
+    if @has_reported(id, round) { @declare_draws(plan, id, round, reports) }
+    proof slices_stay_kept(old self, before, self)
+  }
+}
+
+fn Solver.go_on_while_there_is_room(
+  edit self,
+  plan: Plan,
+  number: Size,
+  ids: [SliceId],
+  round: Plies,
+) {
+  proved require identical(plan, @ledger.history.plan) and @are_of_table(plan, number, ids)
+  proved require @ledger.history.is_over(number, round) and @ledger.history.was_busy(number, round)
+
+  (first, end) = plan.slice_range(number)
+  var ration = Ration(@holdings[first..end])
+  for id in ids {
+    invariant @keeps_slices_of(old self) and @ledger.comes_from(old @ledger, @me)
+
+    if not ration.has_room() { break }
+    if not @has_reported(id, round) { continue }
+    spec before = self
+    @begin_round_after(plan, id, round)
+    proof slices_stay_kept(old self, before, self)
+    ration.charge(@holdings[id])
+  }
+}
+
+fn Solver.round_of(self, id: SliceId) -> Plies? {
+  if @holdings[id] is :working(slice) { slice.round } else { none }
+}
+
+// The slice is in this round, and has nothing queued.
+fn Solver.has_reported(self, id: SliceId, round: Plies) -> Bool {
+  @holdings[id] is :working(slice) and slice.report()?.round == round
+}
+
+fn Solver.begin_round_after(edit self, plan: Plan, id: SliceId, round: Plies) {
   proved require identical(plan, @ledger.history.plan)
+  proved require id < @holdings.size and @has_reported(id, round)
   proved require @ledger.history.is_over(plan.table_number(id), round)
   proved require @ledger.history.was_busy(plan.table_number(id), round)
 
-  :working(slice) = edit @holdings[id] else return 0
-  if slice.report()?.round != round { return 0 }
+  :working(slice) = edit @holdings[id] else panic("the slice isn't being worked on here")
   spec before = slice
   slice.begin_next_round(plan)
-  queued = slice.outbox.size
   proof history.going_on(@ledger.history, before, slice)
   @ledger = proof_only(@ledger.with_holding(id, @holdings[id]))
-  queued
 }
 
 fn Solver.declare_draws(edit self, plan: Plan, id: SliceId, round: Plies, reports: [Report?]) {
   proved require identical(plan, @ledger.history.plan)
+  proved require id < @holdings.size and @has_reported(id, round)
   proved require reports.size == plan.slices_per_table and is_quiet(reports, round)
   proved require @ledger.history.was_quiet(plan.table_number(id), round)
 
-  :working(slice) = @holdings[id] else return
-  if slice.report()?.round != round { return }
+  :working(slice) = @holdings[id] else panic("the slice isn't being worked on here")
   proof history.finishing(@ledger.history, slice)
   @library.add(id, slice.declare_draws(plan, reports))
   notice = Notice { ..@bulletin.notices[id], is_finished: true }
