@@ -178,7 +178,7 @@ heard about every slice.
 | network, cluster | The simulation |
 | listing, events, main | The command |
 | safety | The rules about all the computers together, as they're proved |
-| ledger, history, steps | Why they hold. Every disk and message fits one ledger, which is never built |
+| ledger, history, history_lemmas | Why they hold. Every disk and message fits one ledger, which is never built |
 
 ## What's proved, checked and tested
 

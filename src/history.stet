@@ -1,6 +1,6 @@
 // The part of the ledger that says how far each slice has come, whoever had it at the time. Like
 // the rest of the ledger, it exists only for the proofs.
-part steps
+part history_lemmas
 
 import ./library { Page }
 import ./outcome { Outcome, Plies }
@@ -89,7 +89,7 @@ pub proof fn follows_itself(history: History) {
   claim history.follows(history)
 }
 
-pub proof fn steps_add_up(first: History, second: History, third: History) {
+pub proof fn changes_add_up(first: History, second: History, third: History) {
   require second.follows(first), third.follows(second)
 
   about second.follows(first), third.follows(second)
@@ -196,7 +196,7 @@ pub spec fn History.has_ended(self, id: Int) -> Bool {
     }
 }
 
-// The slice had good reason for each step that it has taken.
+// The slice had good reason for each change that it has gone through.
 pub spec fn History.justifies(self, id: Int, trail: Trail) -> Bool {
   slice = trail.latest else return true
   begun = trail.rounds.last() else return false

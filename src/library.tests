@@ -8,7 +8,7 @@ test "a table isn't ready until the tables that its crownings reach are here" {
   }
 }
 
-test "a table isn't ready while one slice of a smaller table is missing" {
+test "a table isn't ready while one slice of a table that it reaches is missing" {
   plan = Plan(4, 3, 2)
   var library = Library(plan)
   library.add(0, Frozen.of([]))

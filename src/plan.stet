@@ -107,8 +107,8 @@ pub spec fn Plan.waits_for(self, slice: Int, other: Int) -> Bool {
   opaque
 
   @tables.get(slice / @slices_per_table) is some(table)
-    and @tables.get(other / @slices_per_table) is some(smaller)
-    and table.reaches(smaller)
+    and @tables.get(other / @slices_per_table) is some(reached)
+    and table.reaches(reached)
 }
 
 // The slices of the nth table, as the first and the one after the last.

@@ -38,7 +38,7 @@ pub fn Referee.watch(edit self, cluster: Cluster, truth: Truth) {
     slice = only_live_copy(cluster, id) else continue
     expect slice.cells.value.size() == plan.slice_size(id)
     match @latest.get(id) {
-      none => expect_smaller_tables_complete(cluster, truth, slice)
+      none => expect_reached_tables_complete(cluster, truth, slice)
       some(earlier) => if earlier != slice { expect_counted_once(plan, truth, earlier, slice) }
     }
 
@@ -107,7 +107,7 @@ fn only_live_copy(cluster: Cluster, id: SliceId) -> Slice? {
   newest.slice
 }
 
-fn expect_smaller_tables_complete(cluster: Cluster, truth: Truth, started: Slice) {
+fn expect_reached_tables_complete(cluster: Cluster, truth: Truth, started: Slice) {
   plan = cluster.job.plan
   for position in positions_in(plan, started.id) {
     for next in truth.successors[position] {

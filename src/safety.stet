@@ -161,18 +161,18 @@ proof fn table_has_ended(cluster: Cluster, id: SliceId) {
 
 // Rule 5. Once any computer has started a slice, each slice that its crownings or captures reach
 // is finished.
-pub proof fn no_table_starts_early(cluster: Cluster, id: SliceId, smaller: SliceId, node: NodeId) {
-  require id < cluster.job.plan.slice_count(), smaller < cluster.job.plan.slice_count()
-  require cluster.job.plan.table_of(id).reaches(cluster.job.plan.table_of(smaller))
+pub proof fn no_table_starts_early(cluster: Cluster, id: SliceId, reached: SliceId, node: NodeId) {
+  require id < cluster.job.plan.slice_count(), reached < cluster.job.plan.slice_count()
+  require cluster.job.plan.table_of(id).reaches(cluster.job.plan.table_of(reached))
   require node < cluster.machines.size
   require cluster.machines[node].disk.holdings[id] is :working(_)
     or cluster.machines[node].disk.library.has(id)
-  claim any machine in cluster.machines { machine.disk.library.has(smaller) }
+  claim any machine in cluster.machines { machine.disk.library.has(reached) }
 
-  prove cluster.job.plan.waits_for(id, smaller)
+  prove cluster.job.plan.waits_for(id, reached)
 
-  owners = cluster.ledger.entries[smaller].owners
-  prove cluster.machines[owners[owners.size - 1]].disk.library.has(smaller)
+  owners = cluster.ledger.entries[reached].owners
+  prove cluster.machines[owners[owners.size - 1]].disk.library.has(reached)
 }
 
 // So it makes no difference whose tables are printed.

@@ -1,4 +1,4 @@
-// Why each step that a slice can take keeps the history sound.
+// Why each change that a slice can go through keeps the history sound.
 part of history
 
 // What was true stays true, so it's safe to act on a message that's late or repeated.
@@ -66,7 +66,7 @@ pub proof fn stays_quiet(earlier: History, later: History, table: Int, round: In
   claim later.was_quiet(table, round)
 }
 
-// So a step only has to be justified for the slice that takes it.
+// So a change only has to be justified for the slice that goes through it.
 proof fn change_one(earlier: History, later: History, id: Int) {
   require earlier.is_sound(),
     0 <= id < earlier.trails.size,
@@ -95,7 +95,7 @@ pub spec fn History.leads_to(self, later: History) -> Bool {
   later.is_sound() and later.follows(self)
 }
 
-// Each step that a slice takes has a lemma, which requires what makes that step safe.
+// Each change to a slice has a lemma, which requires what makes that change safe.
 
 pub proof fn starting(history: History, slice: Slice) {
   require history.is_sound(), history.may_start(slice.id)
