@@ -5,10 +5,12 @@ import ./plan { Plan, SliceId }
 import ./slice { Slice }
 import ./solver { Solver }
 
-// Also brings `seen` up to date. On a slow network most ticks save nothing, and so cost nothing
-// here.
+// Returns a phrase for each thing that the computer has done since it was `seen`, such as "boots",
+// and brings `seen` up to date.
 pub fn since(plan: Plan, edit seen: Machine, machine: Machine) -> List<Text> {
   var events = List<Text>()
+
+  // On a slow network most ticks save nothing, and so cost nothing here.
   if machine.last_saved != seen.last_saved {
     for id in 0..plan.slice_count() {
       events.append(slice_events(plan, id, seen.disk, machine.disk))
@@ -34,9 +36,7 @@ fn slice_events(plan: Plan, id: SliceId, before: Solver, after: Solver) -> List<
 
   var events = List<Text>()
   name = "{plan.table_of(id).name(plan.board.rules)}/{id % plan.slices_per_table}"
-  if before.holdings[id] is :unstarted and after.holdings[id] is not :unstarted {
-    events.push("starts {name}")
-  }
+  if before.holdings[id] is :unstarted { events.push("starts {name}") }
 
   has_adopted = notice.handovers > earlier.handovers
   if has_adopted { events.push("takes over {name}") }
@@ -46,7 +46,7 @@ fn slice_events(plan: Plan, id: SliceId, before: Solver, after: Solver) -> List<
     }
   }
 
-  if notice.is_finished and not earlier.is_finished { events.push("declares the draws of {name}") }
+  if notice.is_finished { events.push("declares the draws of {name}") }
   events
 }
 
