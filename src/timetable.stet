@@ -1,5 +1,6 @@
-// When a computer speaks without being spoken to. The network holds all that was sent in the last
-// journey, so the longer a journey takes, the less often the computers can afford to speak.
+// When a computer speaks without being spoken to. A journey is the longest that a message takes.
+// The network holds all that was sent in the last one, so the longer it is, the less often the
+// computers can afford to speak.
 import ./bulletin { NodeCount }
 import ./outcome { Plies }
 import ./plan { Plan, SliceId }
@@ -10,23 +11,33 @@ pub type Tick = Size
 // `patience` is how long it waits before asking again.
 pub data Pace { beat: Tick, patience: Tick } where beat >= 1
 
-// More beats get past losses and crashes sooner, so a small job has as many in a journey as will
-// send this many notices. A large one has the four that the default delay gives.
-const notices_a_journey = 250_000
-const min_beats_a_journey = 4
-const max_beats_a_journey = 1000
-
-// Findings and parcels are sent again too, and this many positions' weigh about as much as a
-// notice.
-const positions_a_notice = 64
-
 pub fn Pace.new(plan: Plan, nodes: NodeCount, max_delay: Tick) -> Pace {
-  notices_a_beat = nodes * plan.slice_count() + plan.position_count() / positions_a_notice
-  beats = (notices_a_journey / notices_a_beat).clamp(min_beats_a_journey, max_beats_a_journey)
-  beat = max_delay.ceil_div(beats)
+  beat = max_delay.ceil_div(beats_per_journey(plan, nodes))
 
-  // With the fewest beats, that's time for a message and its answer.
-  Pace { beat, patience: 2 * min(max_delay, min_beats_a_journey * beat) }
+  // A message and its answer take up to two journeys. A job with beats to spare asks again sooner.
+  Pace { beat, patience: 2 * min(max_delay, min_beats_per_journey * beat) }
+}
+
+// Even the largest job has the four that the default delay gives.
+const min_beats_per_journey = 4
+const max_beats_per_journey = 1000
+
+// How much to let the network hold, counted in a bulletin's notices.
+const network_capacity = 250_000
+
+// More beats get past losses and crashes sooner, so a job has as many as the network has room for.
+fn beats_per_journey(plan: Plan, nodes: NodeCount) -> Int {
+  affordable = network_capacity / load_per_beat(plan, nodes)
+  affordable.clamp(min_beats_per_journey, max_beats_per_journey)
+}
+
+// Roughly how much all the computers send in one beat, counted in notices.
+fn load_per_beat(plan: Plan, nodes: NodeCount) -> Int {
+  gossip = nodes * plan.slice_count()
+
+  // The findings and parcels for 64 positions take about as much room as one notice.
+  findings_and_parcels = plan.position_count() / 64
+  gossip + findings_and_parcels
 }
 
 // Identifies something that needs an answer. A slice's batches of one round are sent together.
