@@ -2,6 +2,10 @@
 //
 // The men go first, as none may stand on its own far row. Then come the mover's kings and the
 // waiter's, on any squares that are left.
+//
+// With no men, there's one way to place them, and its number is 0. The code for men would find that
+// too, but `count`, `number_of` and `position` each skip it for speed. They run for every position,
+// and the simple game, which never has men, takes about a fifth longer without those shortcuts.
 import ./board { Board, Position, Squares, each_square, has, only }
 import ./material { Side }
 
