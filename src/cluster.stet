@@ -48,6 +48,7 @@ proof fn machine_still_fits(
   about machine.fits(earlier, id), later.comes_from(earlier, actor)
   claim machine.fits(later, id)
 
+  // Its disk is all that a machine has to fit.
   others_still_fit(machine.disk, earlier, later, actor)
 }
 

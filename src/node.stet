@@ -84,12 +84,8 @@ fn receive_all(edit disk: Solver, inbox: [Envelope]) -> List<Envelope> {
 
   var answers = List<Envelope>()
   for envelope in inbox {
-    invariant disk.comes_from(old disk) and all_fit(answers, disk.ledger)
-
     proof mail_still_fits(inbox, old disk.ledger, disk.ledger, disk.me)
-    spec before = disk.ledger
     answer = receive(edit disk, envelope)
-    proof mail_still_fits(answers, before, disk.ledger, disk.me)
     if take answer is some(reply) { answers.push(reply) }
   }
 

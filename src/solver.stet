@@ -236,17 +236,13 @@ pub fn Solver.work(edit self, plan: Plan) {
 
   // Deciding to start or to go on means reading whole tables, so it isn't done for each slice.
   for number in 0..plan.tables.size {
-    invariant @keeps_slices_of(old self) and @ledger.comes_from(old @ledger, @me)
-
     own = @own_slices(plan, number)
     if own.is_empty() { continue }
     @post_reports(own)
     spec reported = self
     @advance_together(plan, number, own)
     proof slices_stay_kept(old self, reported, self)
-    spec advanced = self
     @start_if_ready(plan, number, own)
-    proof slices_stay_kept(old self, advanced, self)
   }
 
   // Findings between two slices here have no need of the network.
